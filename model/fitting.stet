@@ -1,0 +1,77 @@
+// A fitted model, and what it says about positions.
+
+import ./chance { Chance }
+import ./click_log { ClickLog, Counts }
+import ./curve { NotSettled, estimate_curve }
+import ./grouping { LinkClicks, find_groups, joins_only_by_chains, keeps_links_together }
+
+pub data Options {
+  // Raise this so that a stray click or two can't make positions comparable.
+  link_clicks: LinkClicks = 1,
+  max_rounds: Size = 200,
+}
+
+pub type Model {
+  // The log as it was when the model was fitted.
+  pub readonly log: ClickLog,
+  pub readonly options: Options,
+  // These have an entry for each position, from the top down.
+  group_tops: List<Size>,
+  examination: List<Chance>,
+}
+  claim @group_tops.size == @log.positions.size
+  claim keeps_links_together(@log, @options.link_clicks, @group_tops)
+  claim joins_only_by_chains(@log, @options.link_clicks, @group_tops)
+
+// Positions that can be compared with each other, and with no others. `top` is the first of them,
+// and serves as the group's name.
+pub data Group { top: Size, curve: List<CurvePoint> }
+
+pub data CurvePoint {
+  position: Size,
+  counts: Counts,
+  // The chance of being examined, taking that of the group's most examined position as 1. It's none
+  // for a position that's alone in its group, where the log can't tell examination from appeal.
+  examination: Chance?,
+}
+
+// Estimates the position curve and the items' appeal. The log can go on being added to and fitted
+// again, which doesn't change the models that it has already given.
+pub fn Model.fit(take log: ClickLog, options: Options = Options {}) -> Model fails NotSettled {
+  claim if succeeds { identical(result.log, old log) and result.options == options }
+
+  group_tops = find_groups(log, options.link_clicks)
+  examination = estimate_curve(log, group_tops, options.max_rounds)
+  Model { log, options, group_tops, examination }
+}
+
+// The top position of a position's group, or none if no list was that long.
+pub fn Model.group_of(self, position: Int) -> Size? {
+  claim (result is not none) == (1 <= position <= @log.positions.size)
+
+  if 1 <= position <= @group_tops.size { @group_tops[position - 1] } else { none }
+}
+
+pub fn Model.are_comparable(self, a: Int, b: Int) -> Bool {
+  @group_of(a) is not none and @group_of(a) == @group_of(b)
+}
+
+// The position curve, in one piece for each group. Groups and their positions go from the top down.
+pub fn Model.groups(self) -> List<Group> {
+  claim every group in result {
+    every point in group.curve {
+      @group_of(point.position) == group.top
+        and point.counts == @log.position_counts(point.position)
+    }
+  }
+
+  positions = List.filled_by(@group_tops.size, index => Size(index + 1))
+  positions.group_by(position => @group_tops[position - 1]).map((top, members) => Group {
+    top,
+    curve: members.map(position => CurvePoint {
+      position,
+      counts: @log.position_counts(position),
+      examination: if members.size > 1 { @examination[position - 1] } else { none },
+    }),
+  })
+}

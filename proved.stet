@@ -1,0 +1,47 @@
+// Rules that span several calls, stated as a user of the package would see them.
+
+import ./model/click_log { ClickLog }
+import ./model/fitting { Model }
+
+// Takes any set of positions such that no query's item was shown both inside and outside it. No
+// chain of shared items leaves such a set, and so nothing in it is comparable with anything
+// outside.
+pub proof fn unconnected_positions_are_never_comparable(
+  model: Model,
+  side: Set<Int>,
+  inside: Int,
+  outside: Int,
+) {
+  require side.has(inside), not side.has(outside)
+  require every query: Text, item: Text, a: Int, b: Int {
+    if was_shown_at(model.log, query, item, a) and was_shown_at(model.log, query, item, b) {
+      side.has(a) == side.has(b)
+    }
+  }
+
+  claim not model.are_comparable(inside, outside) and not model.are_comparable(outside, inside)
+}
+
+pub proof fn linked_positions_are_comparable(
+  model: Model,
+  query: Text,
+  item: Text,
+  a: Int,
+  b: Int,
+) {
+  require 1 <= a <= model.log.positions.size, 1 <= b <= model.log.positions.size
+  require model.log.counts_at(query, item, a).clicks >= model.options.link_clicks
+  require model.log.counts_at(query, item, b).clicks >= model.options.link_clicks
+
+  claim model.are_comparable(a, b)
+}
+
+pub proof fn comparisons_chain(model: Model, a: Int, b: Int, c: Int) {
+  require model.are_comparable(a, b), model.are_comparable(b, c)
+
+  claim model.are_comparable(a, c)
+}
+
+spec fn was_shown_at(log: ClickLog, query: Str, item: Str, position: Int) -> Bool {
+  log.counts_at(query, item, position).impressions > 0
+}
