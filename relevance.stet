@@ -9,16 +9,18 @@ import ./model/curve
 import ./model/fitting
 import ./model/grouping
 
-pub type LinkClicks = grouping.LinkClicks
-
 pub type ClickLog = click_log.ClickLog
 pub type Counts = click_log.Counts
 pub type NoSuchPosition = click_log.NoSuchPosition
 
 pub type Options = fitting.Options
+pub type LinkClicks = grouping.LinkClicks
 pub type Model = fitting.Model
 pub type NotSettled = curve.NotSettled
 
 pub type Chance = chance.Chance
 pub type Group = fitting.Group
 pub type CurvePoint = fitting.CurvePoint
+pub type Appeal = fitting.Appeal
+pub type Estimate = fitting.Estimate
+pub type Ranking = fitting.Ranking

@@ -1,13 +1,18 @@
 // A fitted model, and what it says about positions.
 
-import ./chance { Chance }
-import ./click_log { ClickLog, Counts }
+part ranking
+
+import ./chance { Chance, chance_of }
+import ./click_log { ClickLog, Counts, Placements, total }
 import ./curve { NotSettled, estimate_curve }
 import ./grouping { LinkClicks, find_groups, joins_only_by_chains, keeps_links_together }
 
 pub data Options {
   // Raise this so that a stray click or two can't make positions comparable.
   link_clicks: LinkClicks = 1,
+  // Each item starts as if it had been seen this many times, and had its group's average appeal.
+  // That keeps one lucky click from putting it first. 0 turns it off.
+  smoothing: Size = 5,
   max_rounds: Size = 200,
 }
 
@@ -18,10 +23,14 @@ pub type Model {
   // These have an entry for each position, from the top down.
   group_tops: List<Size>,
   examination: List<Chance>,
+  // Keyed by each group's top position.
+  summaries: Map<Size, GroupSummary>,
 }
   claim @group_tops.size == @log.positions.size
   claim keeps_links_together(@log, @options.link_clicks, @group_tops)
   claim joins_only_by_chains(@log, @options.link_clicks, @group_tops)
+
+data GroupSummary { size: Size, average_appeal: Chance }
 
 // Positions that can be compared with each other, and with no others. `top` is the first of them,
 // and serves as the group's name.
@@ -42,7 +51,25 @@ pub fn Model.fit(take log: ClickLog, options: Options = Options {}) -> Model fai
 
   group_tops = find_groups(log, options.link_clicks)
   examination = estimate_curve(log, group_tops, options.max_rounds)
-  Model { log, options, group_tops, examination }
+  summaries = summarize(log.positions, group_tops, examination)
+  Model { log, options, group_tops, examination, summaries }
+}
+
+fn summarize(
+  positions: [Counts],
+  group_tops: [Size],
+  examination: [Chance],
+) -> Map<Size, GroupSummary> {
+  var summaries = Map<Size, GroupSummary>()
+  for top, indexes in List
+      .filled_by(positions.size, index => index)
+      .group_by(index => group_tops[index]) {
+    clicks = indexes.sum(index => F64(positions[index].clicks))
+    looks = indexes.sum(index => F64(positions[index].impressions) * examination[index])
+    summaries[top] = GroupSummary { size: indexes.size, average_appeal: chance_of(clicks, looks) }
+  }
+
+  summaries
 }
 
 // The top position of a position's group, or none if no list was that long.

@@ -1,0 +1,64 @@
+// What a model says about items. Each answer is worked out from the item's counts and the curve.
+
+part of fitting
+
+// An item has an estimate for each group that it was shown in, from the top group down. They're on
+// different scales, so they can't be merged into one.
+pub type Appeal = unknown | known(List<Estimate>)
+
+pub data Estimate {
+  item: Text,
+  // The group's top position. Compare only estimates that have the same one.
+  group: Size,
+  // The item's counts at that group's positions.
+  counts: Counts,
+  // The chance of a click if the item were shown at the group's most examined position.
+  chance: Chance,
+  // False if the group has just one position, whose advantage is then still part of the chance.
+  is_corrected: Bool,
+}
+
+// A query's items in one group, the most attractive first. Ties go by name.
+pub data Ranking { group: Size, items: List<Estimate> }
+
+pub fn Model.appeal(self, query: Str, item: Str) -> Appeal {
+  placements = @log.placements(query, item) else return :unknown
+  :known(@estimates(item, placements).sorted_by(estimate => estimate.group))
+}
+
+// One ranking for each group that the query's items were shown in, from the top group down. There
+// are none for a query that the log hasn't seen.
+pub fn Model.rankings(self, query: Str) -> List<Ranking> {
+  items = @log.queries.get(query) else return []
+  var estimates = List<Estimate>()
+  for item, placements in items { estimates.append(@estimates(item, placements)) }
+
+  estimates.sort_by(estimate => (estimate.group, -estimate.chance, estimate.item[..]))
+  estimates
+    .group_by(estimate => estimate.group)
+    .map((group, ranked) => Ranking { group, items: ranked })
+}
+
+fn Model.estimates(self, item: Str, placements: Placements) -> List<Estimate> {
+  // Sorting makes the sums round the same way, whatever order the lists were recorded in.
+  positions_by_group = placements.keys().sorted().group_by(position => @group_tops[position - 1])
+  positions_by_group.map((group, positions) => {
+    summary = @summaries[group]
+    counts = total(positions.map(position => placements[position]))
+    looks =
+      positions.sum(position => F64(placements[position].impressions) * @examination[position - 1])
+    Estimate {
+      item,
+      group,
+      counts,
+      chance: smoothed_appeal(counts.clicks, looks, summary.average_appeal, @options.smoothing),
+      is_corrected: summary.size > 1,
+    }
+  })
+}
+
+// `looks` is how many times the item is expected to have been seen. It was certainly seen whenever
+// it was clicked, so a click at a rarely examined position isn't worth more than one look.
+fn smoothed_appeal(clicks: Int, looks: F64, average: Chance, smoothing: Size) -> Chance {
+  chance_of(F64(clicks) + F64(smoothing) * average, max(looks, F64(clicks)) + F64(smoothing))
+}

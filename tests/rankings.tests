@@ -1,0 +1,98 @@
+import relevance { ClickLog, Counts, Estimate, Model, Options, Ranking }
+import ../model/helpers { are_near, record_many }
+
+const unsmoothed = Options { smoothing: 0 }
+
+fn names(ranking: Ranking) -> List<Text> { ranking.items.map(estimate => estimate.item) }
+fn chances(ranking: Ranking) -> List<F64> { ranking.items.map(estimate => F64(estimate.chance)) }
+
+test "an item that has more clicks only because it's on top is ranked below a better one" {
+  var log = ClickLog()
+  record_many(edit log, "boots", 100, [("red", 40), ("blue", 20)])
+  record_many(edit log, "boots", 20, [("blue", 16), ("red", 2)])
+  expect log.counts("boots", "red").clicks > log.counts("boots", "blue").clicks
+
+  rankings = Model.fit(log, unsmoothed).rankings("boots")
+  expect rankings.map(names) == [["blue", "red"]]
+  expect are_near(chances(rankings[0]), [0.8, 0.4], 1e-5)
+  expect rankings[0].items.all(estimate => estimate.is_corrected)
+}
+
+test "one query's swaps correct another query whose list never changes" {
+  var log = ClickLog()
+  record_many(edit log, "boots", 10, [("red", 8), ("blue", 0)])
+  record_many(edit log, "boots", 10, [("blue", 0), ("red", 2)])
+  record_many(edit log, "hats", 100, [("cap", 30), ("beret", 15)])
+  rankings = Model.fit(log, unsmoothed).rankings("hats")
+  expect rankings.map(names) == [["beret", "cap"]]
+  expect are_near(chances(rankings[0]), [0.6, 0.3], 1e-5)
+}
+
+test "items at positions that can't be compared aren't ranked against each other" {
+  var log = ClickLog()
+  record_many(edit log, "boots", 10, [("red", 5), ("blue", 9)])
+  rankings = Model.fit(log).rankings("boots")
+  expect rankings.map(names) == [["red"], ["blue"]]
+  expect rankings[0].items == [
+    Estimate {
+      item: "red",
+      group: 1,
+      counts: Counts { impressions: 10, clicks: 5 },
+      chance: 0.5,
+      is_corrected: false,
+    },
+  ]
+}
+
+test "an item that was shown in two groups has an estimate in each" {
+  var log = ClickLog()
+  record_many(edit log, "boots", 4, [("blue", 1), ("red", 0)])
+  record_many(edit log, "boots", 10, [("red", 5)])
+  model = Model.fit(log, unsmoothed)
+  expect model.rankings("boots").map(names) == [["red", "blue"], ["red"]]
+
+  :known(estimates) = model.appeal("boots", "red") else panic("red was shown")
+  expect estimates.map(estimate => (estimate.group, estimate.counts.impressions))
+    == [(1, 10), (2, 4)]
+}
+
+test "an item that was never shown is unknown, unlike one that was never clicked" {
+  var log = ClickLog()
+  log.record("boots", ["red"], [])
+  log.record("hats", ["blue"], [1])
+  model = Model.fit(log, unsmoothed)
+  expect model.appeal("boots", "blue") == :unknown and model.appeal("socks", "red") == :unknown
+  expect model.rankings("socks").is_empty()
+  expect model.appeal("boots", "red") is :known([Estimate { chance, .. }]) and chance == 0.0
+}
+
+test "one lucky click doesn't put an item first, unless smoothing is off" {
+  var log = ClickLog()
+  record_many(edit log, "boots", 99, [("steady", 49)])
+  record_many(edit log, "boots", 400, [("dull", 50)])
+  log.record("boots", ["lucky"], [1])
+
+  // The average appeal is 100 in 500, so each item starts with 1 click in 5 looks.
+  ranking = Model.fit(log).rankings("boots")[0]
+  expect names(ranking) == ["steady", "lucky", "dull"]
+  expect are_near(chances(ranking), [50.0 / 104.0, 2.0 / 6.0, 51.0 / 405.0], 1e-12)
+  expect names(Model.fit(log, unsmoothed).rankings("boots")[0]) == ["lucky", "steady", "dull"]
+}
+
+test "a click at a rarely examined position counts as one look" {
+  var log = ClickLog()
+  record_many(edit log, "boots", 100, [("red", 50)])
+  record_many(edit log, "boots", 100, [("blue", 0), ("red", 5)])
+  log.record("hats", ["cap", "beret"], [2])
+  expect chances(Model.fit(log, unsmoothed).rankings("hats")[0]) == [1.0, 0.0]
+
+  average = 56.0 / (201.0 + 10.1)
+  smoothed = chances(Model.fit(log).rankings("hats")[0])
+  expect are_near(smoothed, [(1.0 + 5.0 * average) / 6.0, 5.0 * average / 6.0], 1e-5)
+}
+
+test "ties go by name, and not by what was shown first" {
+  var log = ClickLog()
+  for item in ["c", "a", "b"] { record_many(edit log, "boots", 2, [(item, 1)]) }
+  expect Model.fit(log).rankings("boots").map(names) == [["a", "b", "c"]]
+}
