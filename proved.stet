@@ -29,7 +29,6 @@ pub proof fn linked_positions_are_comparable(
   a: Int,
   b: Int,
 ) {
-  require 1 <= a <= model.log.positions.size, 1 <= b <= model.log.positions.size
   require model.log.counts_at(query, item, a).clicks >= model.options.link_clicks
   require model.log.counts_at(query, item, b).clicks >= model.options.link_clicks
 

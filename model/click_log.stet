@@ -12,6 +12,10 @@ pub type ClickLog {
   // The totals over all queries, from the top position down.
   pub readonly positions: List<Counts>,
 }
+  // It has entries only for what was really shown.
+  claim every _, items in @queries {
+    every _, placements in items { were_all_shown(placements, @positions.size) }
+  }
 
 // A click was given for a position that its list doesn't have.
 pub data NoSuchPosition { position: Int, list_size: Size }
@@ -119,6 +123,12 @@ internal fn total(parts: [Counts]) -> Counts {
   Counts {
     impressions: parts.sum(part => part.impressions),
     clicks: parts.sum(part => part.clicks),
+  }
+}
+
+spec fn were_all_shown(placements: Placements, longest_list: Int) -> Bool {
+  placements.size > 0 and every position, counts in placements {
+    1 <= position <= longest_list and counts.impressions > 0
   }
 }
 

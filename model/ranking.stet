@@ -22,6 +22,13 @@ pub data Estimate {
 pub data Ranking { group: Size, items: List<Estimate> }
 
 pub fn Model.appeal(self, query: Str, item: Str) -> Appeal {
+  claim (result is :unknown)
+    == every position: Int { @log.counts_at(query, item, position).impressions == 0 }
+
+  prove if @log.placements(query, item) is some(found) {
+    @log.counts_at(query, item, found.key_at(0)).impressions > 0
+  }
+
   placements = @log.placements(query, item) else return :unknown
   :known(@estimates(item, placements).sorted_by(estimate => estimate.group))
 }
@@ -29,19 +36,52 @@ pub fn Model.appeal(self, query: Str, item: Str) -> Appeal {
 // One ranking for each group that the query's items were shown in, from the top group down. There
 // are none for a query that the log hasn't seen.
 pub fn Model.rankings(self, query: Str) -> List<Ranking> {
+  // Items are only ranked together if they were shown at positions that can be compared.
+  claim every ranking in result {
+    every estimate in ranking.items {
+      estimate.group == ranking.group and @was_shown_in(query, estimate.item, ranking.group)
+    }
+  }
+
   items = @log.queries.get(query) else return []
   var estimates = List<Estimate>()
-  for item, placements in items { estimates.append(@estimates(item, placements)) }
+  for item, placements in items {
+    invariant every estimate in estimates { @was_shown_in(query, estimate.item, estimate.group) }
+
+    estimates.append(@estimates(item, placements))
+  }
 
   estimates.sort_by(estimate => (estimate.group, -estimate.chance, estimate.item[..]))
+  prove every estimate in estimates { @was_shown_in(query, estimate.item, estimate.group) }
+  into_rankings(estimates)
+}
+
+fn into_rankings(estimates: [Estimate]) -> List<Ranking> {
+  claim every ranking in result {
+    every estimate in ranking.items {
+      estimate.group == ranking.group and any other in estimates {
+        other.item == estimate.item and other.group == estimate.group
+      }
+    }
+  }
+
   estimates
     .group_by(estimate => estimate.group)
     .map((group, ranked) => Ranking { group, items: ranked })
 }
 
 fn Model.estimates(self, item: Str, placements: Placements) -> List<Estimate> {
+  claim every estimate in result {
+    estimate.item == item
+      and any position, _ in placements { @group_of(position) == estimate.group }
+  }
+
   // Sorting makes the sums round the same way, whatever order the lists were recorded in.
   positions_by_group = placements.keys().sorted().group_by(position => @group_tops[position - 1])
+  prove every group, positions in positions_by_group {
+    positions.size > 0 and placements.has(positions[0]) and @group_of(positions[0]) == group
+  }
+
   positions_by_group.map((group, positions) => {
     summary = @summaries[group]
     counts = total(positions.map(position => placements[position]))
@@ -61,4 +101,10 @@ fn Model.estimates(self, item: Str, placements: Placements) -> List<Estimate> {
 // it was clicked, so a click at a rarely examined position isn't worth more than one look.
 fn smoothed_appeal(clicks: Int, looks: F64, average: Chance, smoothing: Size) -> Chance {
   chance_of(F64(clicks) + F64(smoothing) * average, max(looks, F64(clicks)) + F64(smoothing))
+}
+
+spec fn Model.was_shown_in(self, query: Str, item: Str, group: Int) -> Bool {
+  any position: Int {
+    @log.counts_at(query, item, position).impressions > 0 and @group_of(position) == group
+  }
 }
