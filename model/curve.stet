@@ -10,6 +10,7 @@
 
 import ./chance { Chance }
 import ./click_log { ClickLog }
+import ./linear
 
 // The estimates were still moving after this many rounds.
 pub data NotSettled { max_rounds: Size }
@@ -20,11 +21,13 @@ NotSettled is Shown {
   }
 }
 
-// The fit ends when a round changes no examination by more than about this fraction.
+// The fit ends when a round changes no ratio of examinations by more than this fraction. By then
+// each round squares the error, so what's left is far smaller.
 const tolerance = 1e-6
 
-// An item at one position, whose index counts from 0.
-data Cell { index: Size, impressions: F64, clicks: F64 }
+// An item at one position, whose index counts from 0. `expected` is the number of clicks that the
+// current estimates predict.
+data Cell { index: Size, impressions: F64, clicks: F64, expected: F64 = 0.0 }
 
 // An item that was clicked, with its cells at two or more positions of one group. No other item
 // says anything about the curve, since some appeal explains its clicks whatever the curve is.
@@ -69,28 +72,97 @@ fn shared_items(log: ClickLog, groups: [Size]) -> List<SharedItem> {
 
 // A position's level is the logarithm of its examination, which can't underflow as a long chain of
 // ratios could.
-fn fit_levels(items: [SharedItem], groups: [Size], max_rounds: Size) -> List<F64> {
+fn fit_levels(take items: List<SharedItem>, groups: [Size], max_rounds: Size) -> List<F64> {
   var levels = List.filled(groups.size, 0.0)
   for _ in 0..max_rounds {
-    var actual = List.filled(groups.size, 0.0), expected = List.filled(groups.size, 0.0)
-    for item in items {
-      appeal = item.clicks / item.cells.sum(cell => cell.impressions * levels[cell.index].exp())
-      for cell in item.cells {
-        actual[cell.index] += cell.clicks
-        expected[cell.index] += cell.impressions * levels[cell.index].exp() * appeal
-      }
-    }
+    for edit item in items { item.fit_appeal(levels) }
 
-    var largest_step = 0.0
-    for index, edit level in levels {
-      if actual[index] == 0.0 { continue }
-      step = (actual[index] / expected[index]).ln()
-      level += step
-      largest_step = max(largest_step, step.abs())
-    }
+    step = curve_step(items, groups)
+    change = largest_change(items, step.values)
 
-    if largest_step <= tolerance { return levels }
+    // A large step can overshoot, but this much of it always improves the fit.
+    fraction = if change <= 1.0 { 1.0 } else { (1.0 + change).ln() / change }
+    for index, edit level in levels { level += fraction * step.values[index] }
+    if step.is_complete and change <= tolerance { return levels }
   }
 
   fail NotSettled { max_rounds }
+}
+
+// The first half of a round: gives the item the appeal that explains its clicks under this curve.
+// The cell that expects the most clicks is moved to the front.
+fn SharedItem.fit_appeal(edit self, levels: [F64]) {
+  var highest = -F64.infinity()
+  for cell in @cells { highest = max(highest, levels[cell.index]) }
+  for edit cell in @cells {
+    cell.expected = cell.impressions * (levels[cell.index] - highest).exp()
+  }
+
+  appeal = @clicks / @cells.sum(cell => cell.expected)
+  for edit cell in @cells { cell.expected *= appeal }
+  busiest = @cells.find_max_by(cell => cell.expected) else panic("a shared item has cells")
+  @cells.swap(0, busiest)
+}
+
+// The second half: finds the change in levels that gives each position the clicks that it had.
+//
+// This is Newton's method, which allows for how the appeals will follow. Holding them still is
+// simpler, but where one list in a million is swapped, that takes millions of rounds.
+//
+// What an item's other cells gain, its first cell loses. Working the first out from the others
+// keeps its rounding errors from swamping a few swaps.
+fn curve_step(items: [SharedItem], groups: [Size]) -> linear.Solution {
+  var surplus = List.filled(groups.size, 0.0), weights = List.filled(groups.size, 0.0)
+  for item in items {
+    first = item.cells[0].index
+    for cell in item.cells[1..] {
+      surplus[cell.index] += cell.clicks - cell.expected
+      surplus[first] -= cell.clicks - cell.expected
+      weights[cell.index] += cell.expected
+      weights[first] += cell.expected
+    }
+  }
+
+  // Only the ratios within a group are determined, so its top position stays where it is.
+  scales = List.filled_by(groups.size, index => if groups[index] == index + 1 {
+    0.0
+  } else {
+    1.0 / weights[index]
+  })
+
+  linear.solve(surplus, scales, step => clicks_gained(items, step))
+}
+
+// How each position's expected clicks would change with a small step in the levels, if each item's
+// total stayed the same.
+fn clicks_gained(items: [SharedItem], step: [F64]) -> List<F64> {
+  var gains = List.filled(step.size, 0.0)
+  for item in items {
+    first = item.cells[0].index
+    others = item.cells[1..]
+    mean_rise = others.sum(cell => cell.expected * (step[cell.index] - step[first])) / item.clicks
+    for cell in others {
+      gain = cell.expected * (step[cell.index] - step[first] - mean_rise)
+      gains[cell.index] += gain
+      gains[first] -= gain
+    }
+  }
+
+  gains
+}
+
+// The most that a step moves two positions of one item apart.
+fn largest_change(items: [SharedItem], step: [F64]) -> F64 {
+  var largest = 0.0
+  for item in items {
+    var low = F64.infinity(), high = -F64.infinity()
+    for cell in item.cells {
+      low = min(low, step[cell.index])
+      high = max(high, step[cell.index])
+    }
+
+    largest = max(largest, high - low)
+  }
+
+  largest
 }

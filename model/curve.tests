@@ -46,3 +46,87 @@ test "the curve is right even if no query is asked more than twice" {
 
   expect are_near(curve_of(log), examination, 0.02)
 }
+
+// An item whose clicks are just what a curve predicts. Each row is an index and its impressions.
+fn exact_item(curve: [F64], appeal: F64, rows: [(Size, F64)]) -> SharedItem {
+  cells = rows.map(((index, impressions)) => Cell {
+    index,
+    impressions,
+    clicks: impressions * curve[index] * appeal,
+  })
+
+  SharedItem { cells, clicks: cells.sum(cell => cell.clicks) }
+}
+
+// Fits positions that are all in one group, and returns their examination relative to the first.
+fn ratios(items: [SharedItem], position_count: Size) -> List<F64> {
+  levels = fit_levels(items, List.filled(position_count, Size(1)), 200)
+  levels.map(level => (level - levels[0]).exp())
+}
+
+test "a few swaps among very many lists are enough" {
+  usual = each(1e3, 1e6, 1e9, 1e12)
+  curve = [1.0, 0.25]
+  items = [
+    exact_item(curve, 0.4, [(0, usual), (1, 10.0)]),
+    exact_item(curve, 0.8, [(1, usual), (0, 10.0)]),
+  ]
+
+  expect are_near(ratios(items, 2), curve, 1e-7)
+}
+
+test "a single weak link joins two busy pairs of positions" {
+  busy = each(1e3, 1e6, 1e9)
+  curve = [1.0, 0.5, 0.2, 0.1]
+  items = [
+    exact_item(curve, 0.5, [(0, busy), (1, busy)]),
+    exact_item(curve, 0.5, [(1, 20.0), (2, 10.0)]),
+    exact_item(curve, 0.5, [(2, busy), (3, busy)]),
+  ]
+
+  expect are_near(ratios(items, 4), curve, 1e-7)
+}
+
+test "swaps of neighbors carry the curve down a long list" {
+  curve = List.filled_by(300, index => 1.0 / F64(index + 1))
+  items = List.filled_by(299, index => exact_item(curve, 0.5, [(index, 1e4), (index + 1, 1e4)]))
+  expect are_near(ratios(items, 300), curve, 1e-7)
+}
+
+// Counts of any size from 1 to a billion, which needn't agree with any curve.
+fn wild_cell(edit rng: random.Rng, index: Size, least_clicks: F64) -> Cell {
+  impressions = (10.0).pow(9.0 * rng.float()).floor()
+  clicks = max((impressions + 1.0).pow(rng.float()).floor() - 1.0, least_clicks)
+  Cell { index, impressions, clicks }
+}
+
+test "wild and contradictory counts settle where each position has the clicks it should" (
+  seed: u32,
+) {
+  var rng = random.new(seed), items = List<SharedItem>()
+  position_count = 2 + rng.below(8)
+  for index in 1..position_count {
+    link = [wild_cell(edit rng, rng.below(index), 1.0), wild_cell(edit rng, index, 1.0)]
+    items.push(SharedItem { cells: link, clicks: link[0].clicks + link[1].clicks })
+  }
+
+  for _ in 0..rng.below(6) {
+    indexes =
+      rng.sample(List.filled_by(position_count, index => index), 2 + rng.below(position_count - 1))
+    cells =
+      indexes.map(index => wild_cell(edit rng, index, if index == indexes[0] { 1.0 } else { 0.0 }))
+    items.push(SharedItem { cells, clicks: cells.sum(cell => cell.clicks) })
+  }
+
+  curve = ratios(items, position_count)
+  var actual = List.filled(position_count, 0.0), expected = List.filled(position_count, 0.0)
+  for item in items {
+    looks = item.cells.sum(cell => cell.impressions * curve[cell.index])
+    for cell in item.cells {
+      actual[cell.index] += cell.clicks
+      expected[cell.index] += item.clicks * cell.impressions * curve[cell.index] / looks
+    }
+  }
+
+  for index, clicks in actual { expect (expected[index] / clicks - 1.0).abs() <= 1e-6 }
+}
