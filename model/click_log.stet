@@ -33,7 +33,7 @@ pub fn ClickLog.new() -> ClickLog {
 }
 
 // Records one list that was shown for a query, top item first, and the positions that were clicked.
-pub fn ClickLog.record(edit self, query: Str, shown: [Text], clicked: [Int]) fails NoSuchPosition {
+pub fn ClickLog.record(edit self, query: Str, shown: [Str], clicked: [Int]) fails NoSuchPosition {
   claim fails == clicked.any(position => position < 1 or position > shown.size)
   claim if fails { identical(self, old self) }
 
@@ -137,7 +137,7 @@ spec fn has_counted(
   before: ClickLog,
   after: ClickLog,
   query: Str,
-  shown: [Text],
+  shown: [Str],
   clicked: [Int],
 ) -> Bool {
   (every any_query: Text, item: Text, position: Int {

@@ -55,7 +55,7 @@ test "the counts match a search of all the lists" (lists: List<(Name, List<(Name
       if is_clicked { clicked.push(at + 1) }
     }
 
-    log.record(query.name, rows.map(row => "{row.0.name}"), clicked)
+    log.record(query.name, rows.map(row => row.0.name), clicked)
   }
 
   for query in Name.all {
@@ -65,4 +65,12 @@ test "the counts match a search of all the lists" (lists: List<(Name, List<(Name
       expect counts.clicks == showings.count(row => row == (query, item, true))
     }
   }
+}
+
+test "a list can be borrowed from a line of a file, or owned" {
+  var log = ClickLog()
+  owned: List<Text> = ["red", "blue"]
+  log.record("boots", owned, [])
+  log.record("boots", "red blue".words().list(), [])
+  expect log.counts_at("boots", "blue", 2).impressions == 2
 }

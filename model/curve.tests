@@ -31,6 +31,7 @@ test "a fit that runs out of rounds says so" {
 
 test "the curve is right even if no query is asked more than twice" {
   examination = [1.0, 0.4]
+  names = ["red", "blue"]
   var log = ClickLog(), rng = random.new(1)
   for query in 0..10_000 {
     appeals = [rng.float(), rng.float() / 2.0]
@@ -40,7 +41,7 @@ test "the curve is right even if no query is asked more than twice" {
         if rng.chance(examination[at] * appeals[item]) { clicked.push(at + 1) }
       }
 
-      log.record("{query}", order[..].map(item => "{item}"), clicked)
+      log.record("{query}", order[..].map(item => names[item]), clicked)
     }
   }
 

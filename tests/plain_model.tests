@@ -13,7 +13,7 @@ fn log_of(lists: [(Query, Rows)]) -> ClickLog {
   var log = ClickLog()
   for (query, rows) in lists {
     clicked = List.filled_by(rows.size, at => at + 1).filter(position => rows[position - 1].1)
-    log.record(query.name, rows.map(row => "{row.0.name}"), clicked)
+    log.record(query.name, rows.map(row => row.0.name), clicked)
   }
 
   log
