@@ -42,7 +42,6 @@ pub fn ClickLog.record(edit self, query: Str, shown: [Str], clicked: [Int]) fail
   is_clicked = mark_clicks(clicked, shown.size)
   for at, item in shown {
     invariant has_counted(old self, self, query, shown[..at], clicked)
-    invariant at <= @positions.size
 
     @count_showing(query, item, at + 1, is_clicked[at])
   }

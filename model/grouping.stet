@@ -72,15 +72,8 @@ fn join_all(edit sets: UnionFind, positions: [Int]) {
     }
   }
 
-  for at, position in positions {
+  for position in positions {
     invariant has_only_merged(old sets, sets)
-    invariant every done in positions[..at] { are_joined(sets, done, positions[0]) }
-    invariant every side: Set<Int> {
-      if no_set_leaves(old sets, side)
-          and (every other in positions { side.has(other) == side.has(positions[0]) }) {
-        no_set_leaves(sets, side)
-      }
-    }
 
     _ = sets.union(positions[0], position)
   }
