@@ -17,3 +17,14 @@
    the items in them.
 4. Every estimated chance is between zero and one.
 5. An item doesn't outrank a more attractive one just because it was shown higher up.
+
+## Other rules
+- Queries and items are matched by their exact text, with no trimming or case folding.
+- An item that appears twice in one list has two impressions. An empty list counts for nothing.
+- A group is named after its top position. Groups and rankings come from the top down.
+- Items with equal chances are ranked by name, and not by where they were shown.
+- An item that was shown in several groups is ranked in each, on just its counts in that group.
+- An item is taken to have been seen at least as often as it was clicked, so lucky clicks at a rarely
+  examined position can't take its chance above 1.
+- Smoothing affects the items' chances, and never the curve or the groups.
+- A position that no list reached has no group, and isn't comparable even with itself.

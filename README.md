@@ -1,3 +1,90 @@
 # Relevance Behind the Clicks
 A Stet package that separates an item's appeal from the advantage of its position, using logs of
 displayed lists and clicks, and says where the logs can't tell them apart.
+
+## Using it
+Add it to a project with `stet add PATH/TO/THIS/FOLDER search/relevance`.
+
+```stet
+import search/relevance { ClickLog, Model }
+
+fn main() {
+  var log = ClickLog()
+
+  // Each list is the query, the items from the top down, and the positions clicked. The top is 1.
+  for _ in 0..40 { log.record("boots", ["red", "blue"], [1]) }
+  for _ in 0..20 { log.record("boots", ["red", "blue"], [2]) }
+  for _ in 0..40 { log.record("boots", ["red", "blue"], []) }
+
+  // A few lists in another order are what tell appeal from position.
+  for _ in 0..8 { log.record("boots", ["blue", "red"], [1]) }
+  log.record("boots", ["blue", "red"], [2])
+  log.record("boots", ["blue", "red"], [])
+
+  model = Model.fit(log)
+  for ranking in model.rankings("boots") {
+    Console.print("In group {ranking.group}:")
+    for estimate in ranking.items {
+      Console.print("  {estimate.item} {estimate.chance.to_fixed(2)} ({estimate.counts.clicks} clicks)")
+    }
+  }
+
+  if model.appeal("boots", "green") is :unknown { Console.print("green was never shown") }
+}
+```
+```text
+In group 1:
+  blue 0.76 (28 clicks)
+  red 0.40 (41 clicks)
+green was never shown
+```
+For a fuller example, `stet run demo/main.stet` simulates shoppers and prints the estimates beside
+the truth.
+
+| Call | What it does |
+|-|-|
+| `log.record(query, shown, clicked)` | Counts one list. Fails with `NoSuchPosition` if a click is outside it. |
+| `log.counts(query, item)` | Exact impressions and clicks. See also `counts_at` and `position_counts`. |
+| `Model.fit(log, options)` | Fits a snapshot of the log, kept as `model.log`. Fails with `NotSettled` if the rounds run out. |
+| `model.rankings(query)` | The query's items, best first, in one ranking for each group of positions. |
+| `model.appeal(query, item)` | `:unknown`, or `:known` with an estimate for each group that it was shown in. |
+| `model.groups()` | The groups of comparable positions, each with its piece of the position curve. |
+| `model.are_comparable(a, b)` | Whether two positions are in one group. See also `group_of`. |
+
+| Option | Default | Meaning |
+|-|-|-|
+| `link_clicks` | 1 | The clicks that an item needs at each of two positions to link them. |
+| `smoothing` | 5 | Each item starts with this many looks at its group's average appeal, so one lucky click doesn't put it first. 0 turns it off. |
+| `max_rounds` | 200 | The most rounds that a fit may take. |
+
+## Reading the answers
+A click is taken to need two independent things: the position is examined, and the item appeals to
+someone with that query. The fit alternately estimates the appeals and the position curve.
+
+- **Groups.** An item that was clicked at two positions for one query links them, and a group is
+  what chains of links connect. Never compare numbers from different groups.
+- **Scale.** Clicks only show examination × appeal, so each group's most examined position is
+  taken as 1. An item's chance is its chance of a click there.
+- **Where the logs can't tell.** A position that's alone in its group has no examination, and its
+  items' estimates have `is_corrected: false`. If your lists never change order, that's all of them.
+- **Comparable doesn't mean precise.** A link that rests on a click or two is noisy, and the noise
+  adds up along a chain. Raise `link_clicks` to ask for more.
+
+Memory grows with the distinct queries, items and positions, at about 300 bytes for each query and
+item that's seen at a position or two. Ten million lists of ten items, over 100,000 queries, took
+about 35 s to make and record, 1.4 s to fit and 550 MB.
+
+## What's proved
+- Recording a list adds exactly its impressions and clicks to each item at its position, and to the
+  positions' totals, and changes no other count. A list is refused exactly when a click is outside
+  it, and then nothing changes.
+- An item is reported as unknown exactly when it was never shown for that query.
+- Positions that no chain of shared items connects are never called comparable or put in one group,
+  and positions that a chain of links connects are always called comparable.
+- Every item in a ranking was shown for that query at a position in that ranking's group.
+
+**Checked at run time:** every estimated chance has a type that only holds numbers from 0 to 1.
+
+**Only tested,** against a plain version, simulated users and worked examples: the values of the
+estimates, that a fit settles, the order of a ranking, that no shown item or position is left out of
+the rankings or groups, and the adding up of an item's counts over its positions.
