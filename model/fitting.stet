@@ -61,9 +61,8 @@ fn summarize(
   examination: [Chance],
 ) -> Map<Size, GroupSummary> {
   var summaries = Map<Size, GroupSummary>()
-  for top, indexes in List
-      .filled_by(positions.size, index => index)
-      .group_by(index => group_tops[index]) {
+  all_indexes = List.filled_by(positions.size, index => index)
+  for top, indexes in all_indexes.group_by(index => group_tops[index]) {
     clicks = indexes.sum(index => F64(positions[index].clicks))
     looks = indexes.sum(index => F64(positions[index].impressions) * examination[index])
     summaries[top] = GroupSummary { size: indexes.size, average_appeal: chance_of(clicks, looks) }
