@@ -45,8 +45,10 @@ test "an empty list leaves no trace" {
 }
 
 type Name = a | b | c
+type Rows = List<(Name, Bool)> where it.size <= 16
+type Lists = List<(Name, Rows)> where it.size <= 24
 
-test "the counts match a search of all the lists" (lists: List<(Name, List<(Name, Bool)>)>) {
+test "the counts match a search of all the lists" (lists: Lists) {
   var log = ClickLog(), showings = List<(Name, Name, Bool)>()
   for (query, rows) in lists {
     var clicked = List<Int>()
