@@ -5,37 +5,50 @@ import relevance { ClickLog, Counts, Model, Options }
 type Query = boots | hats
 type Item = a | b | c | d
 type Rows = List<(Item, Bool)> where it.size <= 5
-type Lists = List<(Query, Rows)> where it.size <= 12
+
+// Lists are repeated so that an item often has the clicks that a stronger link needs.
+type Times = Int where 1 <= it <= 3
+type Lists = List<(Query, Rows, Times)> where it.size <= 12
+type FewClicks = Int where 1 <= it <= 4
 
 data Showing { query: Query, item: Item, position: Int, is_clicked: Bool }
 
-fn log_of(lists: [(Query, Rows)]) -> ClickLog {
+// A position that's alone in its group has an examination of 1 here.
+data PlainGroup { positions: List<Int>, showings: List<Showing>, curve: Map<Int, F64> }
+data PlainEstimate { item: Text, counts: Counts, chance: F64 }
+
+fn log_of(lists: Lists) -> ClickLog {
   var log = ClickLog()
-  for (query, rows) in lists {
+  for (query, rows, times) in lists {
     clicked = List.filled_by(rows.size, at => at + 1).filter(position => rows[position - 1].1)
-    log.record(query.name, rows.map(row => row.0.name), clicked)
+    for _ in 0..times { log.record(query.name, rows.map(row => row.0.name), clicked) }
   }
 
   log
 }
 
-fn showings_of(lists: [(Query, Rows)]) -> List<Showing> {
-  lists.flat_map(((query, rows)) => List.filled_by(rows.size, at => Showing {
-    query,
-    item: rows[at].0,
-    position: at + 1,
-    is_clicked: rows[at].1,
-  }))
+fn showings_of(lists: Lists) -> List<Showing> {
+  var showings = List<Showing>()
+  for (query, rows, times) in lists {
+    for at, (item, is_clicked) in rows {
+      showings.grow_by(times, Showing { query, item, position: at + 1, is_clicked })
+    }
+  }
+
+  showings
 }
 
-// The positions that chains of clicked items connect to this one, in order.
-fn connected_to(showings: [Showing], start: Int) -> List<Int> {
-  clicks = showings.filter(showing => showing.is_clicked)
+// The positions that chains of items with enough clicks connect to this one, in order.
+fn connected_to(showings: [Showing], start: Int, link_clicks: Int) -> List<Int> {
+  ends = Set.of(showings).keys().filter(showing => {
+    showing.is_clicked and showings.count(other => other == showing) >= link_clicks
+  })
+
   var reached = Set.of([start]), last_size = 0
   while reached.size > last_size {
     last_size = reached.size
-    for from in clicks {
-      for to in clicks {
+    for from in ends {
+      for to in ends {
         is_same_item = from.query == to.query and from.item == to.item
         if is_same_item and reached.has(from.position) { reached.add(to.position) }
       }
@@ -54,6 +67,8 @@ fn plain_curve(showings: [Showing]) -> Map<Int, F64> {
   by_item = showings.group_by(showing => (showing.query, showing.item))
   by_position = showings.group_by(showing => showing.position)
   var curve = Map.of(showings, showing => (showing.position, 1.0))
+  if curve.size == 1 { return curve }
+
   var appeals = Map<(Query, Item), F64>()
   loop {
     for key, rows in by_item {
@@ -74,59 +89,102 @@ fn plain_curve(showings: [Showing]) -> Map<Int, F64> {
   Map.of_pairs(curve.map((position, value) => (position, value / peak)))
 }
 
-test "the groups and the curve match the plain version" (lists: Lists) {
-  showings = showings_of(lists)
-  groups = Model.fit(log_of(lists)).groups()
-  positions = Set.of(showings.map(showing => showing.position)).keys().sorted()
-  expected_groups = Set.of(positions.map(position => connected_to(showings, position))).keys()
-  expect groups.map(group => group.curve.map(point => Int(point.position))) == expected_groups
+fn plain_groups(lists: Lists, link_clicks: Int) -> List<PlainGroup> {
+  all = showings_of(lists)
+  shown_positions = Set.of(all.map(showing => showing.position)).keys().sorted()
+  Set.of(shown_positions.map(start => connected_to(all, start, link_clicks))).map(positions => {
+    showings = all.filter(showing => positions.has(showing.position))
+    PlainGroup { positions, showings, curve: plain_curve(showings) }
+  })
+}
+
+fn PlainGroup.looks(self, rows: [Showing]) -> F64 { rows.sum(row => @curve[row.position]) }
+
+fn PlainGroup.clicks_per_look(self, rows: [Showing]) -> F64 {
+  min(F64(counts_of(rows).clicks) / @looks(rows), 1.0)
+}
+
+// The query's items in this group, by name. Each chance is a mix of the item's own clicks per look
+// and the group's, which count for its looks and for the smoothing.
+fn PlainGroup.estimates(self, query: Query, smoothing: Size) -> List<PlainEstimate> {
+  Item.all.filter_map(item => {
+    rows = @showings.filter(showing => showing.query == query and showing.item == item)
+    if rows.is_empty() { return none }
+    counts = counts_of(rows)
+    looks = max(@looks(rows), F64(counts.clicks))
+    trust = looks / (looks + F64(smoothing))
+    chance = trust * @clicks_per_look(rows) + (1.0 - trust) * @clicks_per_look(@showings)
+    PlainEstimate { item: item.name, counts, chance }
+  })
+}
+
+test "the groups and the curve match the plain version" (
+  lists: Lists,
+  link_clicks: FewClicks,
+  smoothing: Size,
+) {
+  groups = Model.fit(log_of(lists), Options { link_clicks, smoothing }).groups()
+  plain = plain_groups(lists, link_clicks)
+  expect groups.map(group => group.curve.map(point => Int(point.position)))
+    == plain.map(group => group.positions)
 
   for at, group in groups {
-    expect group.top == expected_groups[at][0]
-    if group.curve.size == 1 {
-      expect group.curve[0].examination is none
-      continue
-    }
-
-    curve = plain_curve(showings.filter(showing => expected_groups[at].has(showing.position)))
+    expect group.top == plain[at].positions[0]
     for point in group.curve {
-      expect point.examination is some(chance) and (chance - curve[point.position]).abs() <= 1e-6
+      expect point.counts
+        == counts_of(plain[at].showings.filter(showing => showing.position == point.position))
+
+      if group.curve.size == 1 {
+        expect point.examination is none
+      } else {
+        expect point.examination is some(chance)
+          and (chance - plain[at].curve[point.position]).abs() <= 1e-6
+      }
     }
   }
 }
 
-test "each shown item is ranked once in each of its groups, by its clicks per look" (lists: Lists) {
-  showings = showings_of(lists)
-  model = Model.fit(log_of(lists), Options { smoothing: 0 })
+fn expect_plain_rankings(model: Model, groups: [PlainGroup], smoothing: Size) {
   for query in Query.all {
     rankings = model.rankings(query.name)
-    expect rankings.map(ranking => ranking.group).is_sorted()
-    for ranking in rankings { expect ranking.items.map(entry => -entry.chance).is_sorted() }
+    used = groups.filter(group => group.showings.any(showing => showing.query == query))
+    expect rankings.map(ranking => Int(ranking.group)) == used.map(group => group.positions[0])
+
+    for at, ranking in rankings {
+      plain = used[at].estimates(query, smoothing)
+      expect ranking.items.size == plain.size
+      for index, estimate in ranking.items.sorted_by(estimate => estimate.item) {
+        expect estimate.item == plain[index].item and estimate.group == ranking.group
+        expect estimate.counts == plain[index].counts
+        expect estimate.is_corrected == (used[at].positions.size > 1)
+        expect (estimate.chance - plain[index].chance).abs() <= 1e-6
+      }
+
+      expect ranking.items.map(estimate => -estimate.chance).is_sorted()
+    }
 
     for item in Item.all {
-      own = showings.filter(showing => showing.query == query and showing.item == item)
-      by_group = own.group_by(showing => connected_to(showings, showing.position)[0])
       estimates =
         rankings.flat_map(ranking => ranking.items.filter(entry => entry.item == item.name))
-      expect estimates.map(estimate => Int(estimate.group)) == by_group.keys().sorted()
       expect model.appeal(query.name, item.name)
-        == if own.is_empty() { :unknown } else { :known(estimates) }
-
-      for estimate in estimates {
-        rows = by_group[estimate.group]
-        members = connected_to(showings, estimate.group)
-        expect estimate.counts == counts_of(rows) and estimate.is_corrected == (members.size > 1)
-
-        looks = if members.size == 1 {
-          F64(rows.size)
-        } else {
-          curve = plain_curve(showings.filter(showing => members.has(showing.position)))
-          rows.sum(row => curve[row.position])
-        }
-
-        expect (estimate.chance - min(F64(estimate.counts.clicks) / looks, 1.0)).abs() <= 1e-6
-      }
+        == if estimates.is_empty() { :unknown } else { :known(estimates) }
     }
+  }
+}
+
+test "the default rankings match the plain version" (lists: Lists) {
+  expect_plain_rankings(Model.fit(log_of(lists)), plain_groups(lists, link_clicks: 1), smoothing: 5)
+}
+
+test "the rankings match the plain version under other options" (
+  lists: Lists,
+  link_clicks: FewClicks,
+  any_smoothing: Size,
+) {
+  groups = plain_groups(lists, link_clicks)
+  for smoothing in [0, 1, 5, any_smoothing] {
+    model = Model.fit(log_of(lists), Options { link_clicks, smoothing })
+    expect_plain_rankings(model, groups, smoothing)
   }
 }
 
