@@ -22,7 +22,8 @@
 - Queries and items are matched by their exact text, with no trimming or case folding.
 - An item that appears twice in one list has two impressions. An empty list counts for nothing.
 - A group is named after its top position. Groups and rankings come from the top down.
-- Items with equal chances are ranked by name, and not by where they were shown.
+- Items with equal chances are ranked by name, and not by where they were shown. So that rounding
+  can't decide, the best item ties with all those within a billionth of its chance, and so on down.
 - An item that was shown in several groups is ranked in each, on just its counts in that group.
 - An item is taken to have been seen at least as often as it was clicked, so lucky clicks at a rarely
   examined position can't take its chance above 1.

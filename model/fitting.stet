@@ -1,6 +1,6 @@
 // A fitted model, and what it says about positions.
 
-part ranking
+part ordering, ranking
 
 import ./chance { Chance, chance_of }
 import ./click_log { ClickLog, Counts, Placements, total }

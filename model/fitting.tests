@@ -48,3 +48,16 @@ test "a model isn't changed by what's recorded later" {
 
 expect Model.fit(ClickLog()).groups().is_empty()
 expect Model.fit(boots_log(), Options { max_rounds: 1 }) fails NotSettled { max_rounds: 1 }
+
+test "a chain of near ties doesn't carry an item above one that's clearly better" {
+  rows: List<(Text, Chance)> = [("a", 0.499_999_999_3), ("b", 0.499_999_999_65), ("c", 0.5)]
+  estimates = rows.map(((item, chance)) => Estimate {
+    item,
+    group: 1,
+    counts: Counts {},
+    chance,
+    is_corrected: true,
+  })
+
+  expect best_first(estimates).map(estimate => estimate.item) == ["b", "c", "a"]
+}

@@ -51,23 +51,8 @@ pub fn Model.rankings(self, query: Str) -> List<Ranking> {
     estimates.append(@estimates(item, placements))
   }
 
-  estimates.sort_by(estimate => (estimate.group, -estimate.chance, estimate.item[..]))
-  prove every estimate in estimates { @was_shown_in(query, estimate.item, estimate.group) }
-  into_rankings(estimates)
-}
-
-fn into_rankings(estimates: [Estimate]) -> List<Ranking> {
-  claim every ranking in result {
-    every estimate in ranking.items {
-      estimate.group == ranking.group and any other in estimates {
-        other.item == estimate.item and other.group == estimate.group
-      }
-    }
-  }
-
-  estimates
-    .group_by(estimate => estimate.group)
-    .map((group, ranked) => Ranking { group, items: ranked })
+  by_group = estimates.group_by(estimate => estimate.group)
+  by_group.keys().sorted().map(group => Ranking { group, items: best_first(by_group[group]) })
 }
 
 fn Model.estimates(self, item: Str, placements: Placements) -> List<Estimate> {

@@ -78,7 +78,7 @@ fn plain_curve(showings: [Showing]) -> Map<Int, F64> {
     var is_settled = true
     for position, rows in by_position {
       next = F64(counts_of(rows).clicks) / rows.sum(row => appeals[(row.query, row.item)])
-      if (next / curve[position] - 1.0).abs() > 1e-10 { is_settled = false }
+      if (next / curve[position] - 1.0).abs() > 1e-13 { is_settled = false }
       curve[position] = next
     }
 
@@ -116,6 +116,14 @@ fn PlainGroup.estimates(self, query: Query, smoothing: Size) -> List<PlainEstima
     chance = trust * @clicks_per_look(rows) + (1.0 - trust) * @clicks_per_look(@showings)
     PlainEstimate { item: item.name, counts, chance }
   })
+}
+
+// Picks out the best each time, with any that are within a billionth of it. They're given by name.
+fn plain_order(estimates: [PlainEstimate]) -> List<Text> {
+  best = estimates.max_by(estimate => estimate.chance) else return []
+  least = best.chance - best.chance / 1e9
+  estimates.filter(estimate => estimate.chance >= least).map(estimate => estimate.item)
+    + plain_order(estimates.filter(estimate => estimate.chance < least))
 }
 
 test "the groups and the curve match the plain version" (
@@ -160,7 +168,7 @@ fn expect_plain_rankings(model: Model, groups: [PlainGroup], smoothing: Size) {
         expect (estimate.chance - plain[index].chance).abs() <= 1e-6
       }
 
-      expect ranking.items.map(estimate => -estimate.chance).is_sorted()
+      expect ranking.items.map(estimate => estimate.item) == plain_order(plain)
     }
 
     for item in Item.all {
