@@ -1,6 +1,13 @@
 # Notes
 
 ## Open questions about the spec
+- **May smoothing hold back a lead that rests on a few looks?** Here, yes, and that falls short of
+  rule 5 read strictly. Let position 2 be examined a tenth as often as position 1, with an average
+  appeal of 0.2. In 50 lists, an item on top with 30 clicks (0.6 a look) outranks one below it with
+  4 (0.8 a look, on 5 looks), though it wouldn't if they had swapped places. In 100 lists it no
+  longer does. `smoothing: 0` keeps the strict rule, and so would smoothing by impressions in place
+  of looks. But both let one lucky click far down win, and in simulations both left more truly
+  better items below worse ones, so the default stays. Should it be 0?
 - **When is an item "shared" by two positions?** Here, when it was *clicked* at both, for the same
   query. Being shown at both isn't enough: an item that nobody clicks says nothing about how its
   positions compare, and one click says nothing finite. So groups can be smaller than the chains of
@@ -16,7 +23,15 @@
 3. Positions that no chain of shared items connects are never presented as comparable, and nor are
    the items in them.
 4. Every estimated chance is between zero and one.
-5. An item doesn't outrank a more attractive one just because it was shown higher up.
+5. An item doesn't outrank a more attractive one just because it was shown higher up. An item's
+   looks are its impressions times their positions' examination, and its own appeal is its clicks
+   per look.
+   - With smoothing off, items are ranked by their own appeal, wherever they were shown.
+   - Smoothing moves that toward the group's average, by `smoothing / (looks + smoothing)` of the
+     way, and does nothing else. So items with equal looks keep their order, none crosses the
+     average, and only a lead that's smaller than those moves can be lost (see the first question).
+   - With any smoothing, the same clicks from the same impressions are never worth more at a
+     position that's examined more.
 
 ## Other rules
 - Queries and items are matched by their exact text, with no trimming or case folding.
