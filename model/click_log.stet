@@ -1,5 +1,7 @@
 // Exact counts of what was shown and clicked. Positions start at 1, at the top of a list.
 
+part lemmas/totals
+
 pub data Counts { impressions: Int = 0, clicks: Int = 0 } where 0 <= clicks <= impressions
 
 // One item's counts for one query, at each position where it was shown.
@@ -103,8 +105,12 @@ pub fn ClickLog.counts_at(self, query: Str, item: Str, position: Int) -> Counts 
 
 // How often an item was shown and clicked for a query, at all positions together.
 pub fn ClickLog.counts(self, query: Str, item: Str) -> Counts {
+  claim @adds_up_to(result, query, item, _ => true)
+
   placements = @placements(query, item) else return Counts {}
-  total(placements.values())
+  sum = total(placements.values())
+  proof total_is_exact(self, query, item, _ => true, placements.keys(), placements.values(), sum)
+  sum
 }
 
 // How often a position was shown and clicked, whatever the query and the item.
@@ -122,6 +128,34 @@ internal fn total(parts: [Counts]) -> Counts {
   Counts {
     impressions: parts.sum(part => part.impressions),
     clicks: parts.sum(part => part.clicks),
+  }
+}
+
+// Whether `sum` is just the item's counts added together, over the positions that are included.
+pub spec fn ClickLog.adds_up_to(
+  self,
+  sum: Counts,
+  query: Str,
+  item: Str,
+  is_included: fn(Int) -> Bool,
+) -> Bool {
+  positions = range_list(1, @positions.size + 1)
+  sum.impressions
+      == positions.sum(position => @share(query, item, position, is_included).impressions)
+    and sum.clicks == positions.sum(position => @share(query, item, position, is_included).clicks)
+}
+
+spec fn ClickLog.share(
+  self,
+  query: Str,
+  item: Str,
+  position: Int,
+  is_included: fn(Int) -> Bool,
+) -> Counts {
+  if 1 <= position <= @positions.size and is_included(position) {
+    @counts_at(query, item, position)
+  } else {
+    Counts {}
   }
 }
 
