@@ -145,7 +145,7 @@ pub spec fn ClickLog.adds_up_to(
     and sum.clicks == positions.sum(position => @share(query, item, position, is_included).clicks)
 }
 
-spec fn ClickLog.share(
+pub spec fn ClickLog.share(
   self,
   query: Str,
   item: Str,
@@ -159,7 +159,7 @@ spec fn ClickLog.share(
   }
 }
 
-spec fn were_all_shown(placements: Placements, longest_list: Int) -> Bool {
+pub spec fn were_all_shown(placements: Placements, longest_list: Int) -> Bool {
   placements.size > 0 and every position, counts in placements {
     1 <= position <= longest_list and counts.impressions > 0
   }

@@ -1,9 +1,9 @@
 // A fitted model, and what it says about positions.
 
-part ordering, ranking
+part ordering, ranking, lemmas/estimates
 
 import ./chance { Chance, chance_of }
-import ./click_log { ClickLog, Counts, Placements, total }
+import ./click_log { ClickLog, Counts, Placements, total, total_is_exact, were_all_shown }
 import ./curve { NotSettled, estimate_curve }
 import ./grouping { LinkClicks, find_groups, joins_only_by_chains, keeps_links_together }
 
@@ -100,4 +100,18 @@ pub fn Model.groups(self) -> List<Group> {
       examination: if members.size > 1 { @examination[position - 1] } else { none },
     }),
   })
+}
+
+fn sorted_groups<T: Any>(by_group: Map<Size, T>) -> List<Size> {
+  claim every group in result { by_group.has(group) }
+  claim every group, _ in by_group { result.has(group) }
+  claim every at in 0..result.size {
+    every above in 0..at { result[above] < result[at] }
+  }
+
+  by_group.keys().sorted()
+}
+
+spec fn Model.is_in(self, position: Int, group: Int) -> Bool {
+  1 <= position <= @log.positions.size and @group_of(position) is some(top) and top == group
 }

@@ -13,9 +13,14 @@ data Entrant { level: Chance, estimate: Estimate }
 // Puts the highest chance first. The items that it isn't clearly above tie with it and go by name,
 // and so on down.
 fn best_first(take estimates: List<Estimate>) -> List<Estimate> {
+  claim is_permutation(result, old estimates)
+
   estimates.sort_by(estimate => -estimate.chance)
+  spec sorted = estimates
   var entrants = List<Entrant>()
-  for estimate in take estimates {
+  for at, estimate in take estimates {
+    invariant identical(entrants.map(entrant => entrant.estimate), sorted[..at])
+
     level = match entrants.last() {
       some(above) if not is_clearly_above(above.level, estimate.chance) => above.level
       else => estimate.chance

@@ -24,13 +24,14 @@ pub data Ranking { group: Size, items: List<Estimate> }
 pub fn Model.appeal(self, query: Str, item: Str) -> Appeal {
   claim (result is :unknown)
     == every position: Int { @log.counts_at(query, item, position).impressions == 0 }
+  claim if result is :known(estimates) { @are_all_estimates(query, item, estimates) }
 
   prove if @log.placements(query, item) is some(found) {
     @log.counts_at(query, item, found.key_at(0)).impressions > 0
   }
 
   placements = @log.placements(query, item) else return :unknown
-  :known(@estimates(item, placements).sorted_by(estimate => estimate.group))
+  :known(@estimates(query, item, placements))
 }
 
 // One ranking for each group that the query's items were shown in, from the top group down. There
@@ -43,43 +44,140 @@ pub fn Model.rankings(self, query: Str) -> List<Ranking> {
     }
   }
 
-  items = @log.queries.get(query) else return []
-  var estimates = List<Estimate>()
-  for item, placements in items {
-    invariant every estimate in estimates { @was_shown_in(query, estimate.item, estimate.group) }
+  claim every ranking in result {
+    every estimate in ranking.items { @is_exact(query, estimate) }
+  }
 
-    estimates.append(@estimates(item, placements))
+  // No item is left out of a group that it was shown in.
+  claim every item: Text, position: Int {
+    if @log.counts_at(query, item, position).impressions > 0 {
+      any ranking in result {
+        @is_in(position, ranking.group) and any estimate in ranking.items { estimate.item == item }
+      }
+    }
+  }
+
+  // No group or item comes twice, and no ranking is empty.
+  claim every at in 0..result.size {
+    every above in 0..at { result[above].group < result[at].group }
+  }
+
+  claim every ranking in result {
+    ranking.items.size > 0 and ranking.items.all_distinct(estimate => estimate.item)
+  }
+
+  into_rankings(@query_estimates(query))
+}
+
+fn into_rankings(estimates: [Estimate]) -> List<Ranking> {
+  proved require estimates.all_distinct(estimate => (estimate.item, estimate.group))
+
+  claim every ranking in result { is_group_of(estimates, ranking.group, ranking.items) }
+  claim every estimate in estimates {
+    any ranking in result { ranking.group == estimate.group }
+  }
+
+  claim every at in 0..result.size {
+    every above in 0..at { result[above].group < result[at].group }
   }
 
   by_group = estimates.group_by(estimate => estimate.group)
-  by_group.keys().sorted().map(group => Ranking { group, items: best_first(by_group[group]) })
+  prove every group, members in by_group { is_group_of(estimates, group, members) }
+  groups = sorted_groups(by_group)
+  rankings = groups.map(group => Ranking { group, items: best_first(by_group[group]) })
+  prove every at, group in groups { rankings[at].group == group }
+  prove every estimate in estimates { groups.has(estimate.group) }
+  rankings
 }
 
-fn Model.estimates(self, item: Str, placements: Placements) -> List<Estimate> {
-  claim every estimate in result {
-    estimate.item == item
-      and any position, _ in placements { @group_of(position) == estimate.group }
+fn Model.query_estimates(self, query: Str) -> List<Estimate> {
+  claim every estimate in result { @is_exact(query, estimate) }
+  claim every item: Text { @covers(query, item, result) }
+  claim result.all_distinct(estimate => (estimate.item, estimate.group))
+
+  items = @log.queries.get(query) else return []
+  var estimates = List<Estimate>()
+  for item, placements in items {
+    invariant every estimate in estimates {
+      @is_exact(query, estimate) and not _rest.has(estimate.item)
+    }
+
+    invariant every done: Text {
+      if not _rest.has(done) { @covers(query, done, estimates) }
+    }
+
+    invariant estimates.all_distinct(estimate => (estimate.item, estimate.group))
+
+    estimates.append(@estimates(query, item, placements))
   }
+
+  estimates
+}
+
+fn Model.estimates(self, query: Str, item: Str, placements: Placements) -> List<Estimate> {
+  proved require @are_placements(query, item, placements)
+
+  claim @are_all_estimates(query, item, result)
 
   // Sorting makes the sums round the same way, whatever order the lists were recorded in.
-  positions_by_group = placements.keys().sorted().group_by(position => @group_tops[position - 1])
-  prove every group, positions in positions_by_group {
-    positions.size > 0 and placements.has(positions[0]) and @group_of(positions[0]) == group
+  shown_at = placements.keys().sorted()
+  prove shown_at.all_distinct(position => position)
+  prove every position in shown_at { placements.has(position) }
+  prove every position, _ in placements { shown_at.has(position) }
+  by_group = shown_at.group_by(position => @group_tops[position - 1])
+  prove every group, positions in by_group { positions.all_distinct(position => position) } by {
+    filter_keeps_distinct(shown_at, position => @is_in(position, group))
   }
 
-  positions_by_group.map((group, positions) => {
-    summary = @summaries[group]
-    counts = total(positions.map(position => placements[position]))
-    looks =
-      positions.sum(position => F64(placements[position].impressions) * @examination[position - 1])
-    Estimate {
-      item,
-      group,
-      counts,
-      chance: smoothed_appeal(counts.clicks, looks, summary.average_appeal, @options.smoothing),
-      is_corrected: summary.size > 1,
-    }
-  })
+  prove every group, positions in by_group { @are_positions_in(placements, group, positions) }
+  prove every position, _ in placements { by_group.has(@group_tops[position - 1]) }
+
+  groups = sorted_groups(by_group)
+  estimates = groups.map(group => @estimate(query, item, placements, group, by_group[group]))
+  prove every at, group in groups { estimates[at].group == group }
+  prove every position, _ in placements { groups.has(@group_tops[position - 1]) }
+  prove every position, _ in placements {
+    any estimate in estimates { @is_in(position, estimate.group) }
+  }
+
+  estimates
+}
+
+fn Model.estimate(
+  self,
+  _query: Str,
+  item: Str,
+  placements: Placements,
+  group: Size,
+  positions: [Int],
+) -> Estimate {
+  proved require @are_placements(_query, item, placements)
+  proved require @are_positions_in(placements, group, positions)
+
+  claim result.item == item and result.group == group and @is_exact(_query, result)
+
+  summary = @summaries[group]
+  parts = positions.map(position => placements[position])
+  counts = total(parts)
+  proof total_is_exact(
+    @log,
+    _query,
+    item,
+    position => @is_in(position, group),
+    positions,
+    parts,
+    counts,
+  )
+  prove @log.counts_at(_query, item, positions[0]).impressions > 0 and @is_in(positions[0], group)
+  looks =
+    positions.sum(position => F64(placements[position].impressions) * @examination[position - 1])
+  Estimate {
+    item,
+    group,
+    counts,
+    chance: smoothed_appeal(counts.clicks, looks, summary.average_appeal, @options.smoothing),
+    is_corrected: summary.size > 1,
+  }
 }
 
 // `looks` is how many times the item is expected to have been seen. It was certainly seen whenever
@@ -88,8 +186,37 @@ fn smoothed_appeal(clicks: Int, looks: F64, average: Chance, smoothing: Size) ->
   chance_of(F64(clicks) + F64(smoothing) * average, max(looks, F64(clicks)) + F64(smoothing))
 }
 
+// Whether there's one exact estimate for each group that the item was shown in, from the top down.
+spec fn Model.are_all_estimates(self, query: Str, item: Str, estimates: [Estimate]) -> Bool {
+  (every estimate in estimates { estimate.item == item and @is_exact(query, estimate) })
+    and @covers(query, item, estimates)
+    and every at in 0..estimates.size {
+      every above in 0..at { estimates[above].group < estimates[at].group }
+    }
+}
+
+// Whether the item has an estimate for every position where it was shown.
+spec fn Model.covers(self, query: Str, item: Str, estimates: [Estimate]) -> Bool {
+  every position: Int {
+    if @log.counts_at(query, item, position).impressions > 0 {
+      any estimate in estimates { estimate.item == item and @is_in(position, estimate.group) }
+    }
+  }
+}
+
+// Whether the item was shown in the estimate's group, and has just its counts from there.
+spec fn Model.is_exact(self, query: Str, estimate: Estimate) -> Bool {
+  @was_shown_in(query, estimate.item, estimate.group)
+    and @log.adds_up_to(
+      estimate.counts,
+      query,
+      estimate.item,
+      position => @is_in(position, estimate.group),
+    )
+}
+
 spec fn Model.was_shown_in(self, query: Str, item: Str, group: Int) -> Bool {
   any position: Int {
-    @log.counts_at(query, item, position).impressions > 0 and @group_of(position) == group
+    @log.counts_at(query, item, position).impressions > 0 and @is_in(position, group)
   }
 }

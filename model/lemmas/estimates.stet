@@ -1,0 +1,39 @@
+// Terms and a lemma that only serve the proofs in ranking.stet.
+
+part of fitting
+
+spec fn Model.are_placements(self, query: Str, item: Str, placements: Placements) -> Bool {
+  were_all_shown(placements, @group_tops.size) and every position: Int {
+    @log.counts_at(query, item, position) == (placements.get(position) else Counts {})
+  }
+}
+
+// Whether these are the item's positions in a group, each once.
+spec fn Model.are_positions_in(self, placements: Placements, group: Int, positions: [Int]) -> Bool {
+  positions.size > 0
+    and positions.all_distinct(position => position)
+    and (every position in positions { placements.has(position) and @is_in(position, group) })
+    and every position, _ in placements {
+      if @is_in(position, group) { positions.has(position) }
+    }
+}
+
+// Whether these are just the estimates of one group, with each item once.
+spec fn is_group_of(estimates: [Estimate], group: Int, members: [Estimate]) -> Bool {
+  members.size > 0
+    and members.all_distinct(member => member.item)
+    and (every member in members {
+      member.group == group and any estimate in estimates { identical(estimate, member) }
+    })
+    and every estimate in estimates {
+      if estimate.group == group {
+        any member in members { member.item == estimate.item }
+      }
+    }
+}
+
+proof fn filter_keeps_distinct(positions: [Int], is_kept: fn(Int) -> Bool) {
+  require positions.all_distinct(position => position)
+
+  claim positions.filter(is_kept).all_distinct(position => position)
+}
