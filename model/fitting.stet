@@ -5,7 +5,9 @@ part ordering, ranking, lemmas/estimates
 import ./chance { Chance, chance_of }
 import ./click_log { ClickLog, Counts, Placements, total, total_is_exact, were_all_shown }
 import ./curve { NotSettled, estimate_curve }
-import ./grouping { LinkClicks, find_groups, joins_only_by_chains, keeps_links_together }
+import ./grouping {
+  LinkClicks, are_named_by_top, find_groups, joins_only_by_chains, keeps_links_together,
+}
 
 pub data Options {
   // Raise this so that a stray click or two can't make positions comparable.
@@ -27,6 +29,7 @@ pub type Model {
   summaries: Map<Size, GroupSummary>,
 }
   claim @group_tops.size == @log.positions.size
+  claim are_named_by_top(@group_tops)
   claim keeps_links_together(@log, @options.link_clicks, @group_tops)
   claim joins_only_by_chains(@log, @options.link_clicks, @group_tops)
 
@@ -91,15 +94,75 @@ pub fn Model.groups(self) -> List<Group> {
     }
   }
 
+  // No position is left out, and none comes twice.
+  claim every position in 1..=@log.positions.size {
+    any group in result {
+      any point in group.curve { point.position == position }
+    }
+  }
+
+  claim every at in 0..result.size {
+    every above in 0..at { result[above].top < result[at].top }
+  }
+
+  claim every group in result {
+    group.curve.size > 0 and group.curve[0].position == group.top
+  }
+
+  claim every group in result {
+    every at in 0..group.curve.size {
+      every above in 0..at { group.curve[above].position < group.curve[at].position }
+    }
+  }
+
+  // An examination is given just where there's another position to compare it with.
+  claim every group in result {
+    every point in group.curve { (point.examination is none) == (group.curve.size == 1) }
+  }
+
   positions = List.filled_by(@group_tops.size, index => Size(index + 1))
-  positions.group_by(position => @group_tops[position - 1]).map((top, members) => Group {
-    top,
-    curve: members.map(position => CurvePoint {
-      position,
-      counts: @log.position_counts(position),
-      examination: if members.size > 1 { @examination[position - 1] } else { none },
-    }),
+  prove every position in 1..=@group_tops.size { positions[position - 1] == position }
+  by_group = positions.group_by(position => @group_tops[position - 1])
+  prove every top, members in by_group { @are_members(top, members) }
+  prove every position in 1..=@group_tops.size { by_group.has(@group_tops[position - 1]) }
+  tops = sorted_groups(by_group)
+  groups = tops.map(top => @group(top, by_group[top]))
+  prove every at, top in tops { groups[at].top == top }
+  prove every position in 1..=@group_tops.size { tops.has(@group_tops[position - 1]) }
+  prove every position in 1..=@group_tops.size {
+    any group in groups { @is_in(position, group.top) }
+  }
+
+  groups
+}
+
+fn Model.group(self, top: Size, members: [Size]) -> Group {
+  proved require @are_members(top, members)
+
+  claim result.top == top and result.curve.size == members.size
+  claim every at, point in result.curve {
+    point.position == members[at]
+      and point.counts == @log.position_counts(point.position)
+      and (point.examination is none) == (members.size == 1)
+  }
+
+  claim every position in 1..=@group_tops.size {
+    if @is_in(position, top) {
+      any point in result.curve { point.position == position }
+    }
+  }
+
+  claim result.curve[0].position == top
+
+  curve = members.map(position => CurvePoint {
+    position,
+    counts: @log.position_counts(position),
+    examination: if members.size > 1 { @examination[position - 1] } else { none },
   })
+
+  prove every at, position in members { curve[at].position == position }
+  prove @is_in(members[0], top) and @is_in(top, top) and members.has(top)
+  Group { top, curve }
 }
 
 fn sorted_groups<T: Any>(by_group: Map<Size, T>) -> List<Size> {

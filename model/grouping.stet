@@ -14,12 +14,13 @@ pub type LinkClicks = Int where it >= 1
 // Returns each position's group, from the top position down.
 pub fn find_groups(log: ClickLog, link_clicks: LinkClicks) -> List<Size> {
   claim result.size == log.positions.size
+  claim are_named_by_top(result)
   claim keeps_links_together(log, link_clicks, result)
   claim joins_only_by_chains(log, link_clicks, result)
 
   var sets = UnionFind.new()
   for query, items in log.queries {
-    invariant is_justified(log, link_clicks, sets)
+    invariant is_justified(log, link_clicks, sets) and leaves_zero_alone(sets)
     invariant every done: Text, item: Text {
       if not _rest.has(done) { has_joined(log, link_clicks, done, item, sets) }
     }
@@ -27,6 +28,7 @@ pub fn find_groups(log: ClickLog, link_clicks: LinkClicks) -> List<Size> {
     spec before = sets
     for item, placements in items {
       invariant is_justified(log, link_clicks, sets) and has_only_merged(before, sets)
+      invariant leaves_zero_alone(sets)
       invariant every done: Text {
         if not _rest.has(done) { has_joined(log, link_clicks, query, done, sets) }
       }
@@ -63,7 +65,9 @@ fn link_ends(placements: Placements, link_clicks: LinkClicks) -> List<Int> {
 }
 
 fn join_all(edit sets: UnionFind, positions: [Int]) {
-  claim has_only_merged(old sets, sets)
+  proved require leaves_zero_alone(sets), every position in positions { position >= 1 }
+
+  claim has_only_merged(old sets, sets) and leaves_zero_alone(sets)
   claim every position in positions { are_joined(sets, position, positions[0]) }
   claim every side: Set<Int> {
     if no_set_leaves(old sets, side)
@@ -73,7 +77,7 @@ fn join_all(edit sets: UnionFind, positions: [Int]) {
   }
 
   for position in positions {
-    invariant has_only_merged(old sets, sets)
+    invariant has_only_merged(old sets, sets) and leaves_zero_alone(sets)
 
     _ = sets.union(positions[0], position)
   }
@@ -89,6 +93,11 @@ pub spec fn is_link(
 ) -> Bool {
   log.counts_at(query, item, a).clicks >= link_clicks
     and log.counts_at(query, item, b).clicks >= link_clicks
+}
+
+// Each group's name is a position in it, with none of the group above it.
+pub spec fn are_named_by_top(groups: [Size]) -> Bool {
+  every at, top in groups { 1 <= top <= at + 1 and groups[top - 1] == top }
 }
 
 // Linked positions are in the same group, and so are the two ends of any chain of links.
@@ -122,6 +131,13 @@ pub spec fn no_link_leaves(log: ClickLog, link_clicks: Int, side: Set<Int>) -> B
 
 spec fn are_joined(sets: UnionFind, a: Int, b: Int) -> Bool {
   sets.smallest_in_set(a) == sets.smallest_in_set(b)
+}
+
+// The sets count from 0, which isn't a position.
+spec fn leaves_zero_alone(sets: UnionFind) -> Bool {
+  every position: Int {
+    if position >= 1 { sets.smallest_in_set(position) >= 1 }
+  }
 }
 
 spec fn has_only_merged(before: UnionFind, after: UnionFind) -> Bool {

@@ -37,3 +37,15 @@ proof fn filter_keeps_distinct(positions: [Int], is_kept: fn(Int) -> Bool) {
 
   claim positions.filter(is_kept).all_distinct(position => position)
 }
+
+// Whether these are a group's positions, from the top down.
+spec fn Model.are_members(self, top: Int, members: [Size]) -> Bool {
+  members.size > 0
+    and (every position in members { @is_in(position, top) })
+    and (every position in 1..=@group_tops.size {
+      if @is_in(position, top) { members.has(position) }
+    })
+    and every at in 0..members.size {
+      every above in 0..at { members[above] < members[at] }
+    }
+}
