@@ -66,6 +66,8 @@ pub fn Model.rankings(self, query: Str) -> List<Ranking> {
     ranking.items.size > 0 and ranking.items.all_distinct(estimate => estimate.item)
   }
 
+  claim every ranking in result { is_best_first(ranking.items) }
+
   into_rankings(@query_estimates(query))
 }
 
@@ -73,6 +75,7 @@ fn into_rankings(estimates: [Estimate]) -> List<Ranking> {
   proved require estimates.all_distinct(estimate => (estimate.item, estimate.group))
 
   claim every ranking in result { is_group_of(estimates, ranking.group, ranking.items) }
+  claim every ranking in result { is_best_first(ranking.items) }
   claim every estimate in estimates {
     any ranking in result { ranking.group == estimate.group }
   }
