@@ -40,13 +40,29 @@ pub fn estimate_curve(log: ClickLog, groups: [Size], max_rounds: Size) -> List<C
   claim if succeeds { result.size == groups.size }
 
   levels = fit_levels(shared_items(log, groups), groups, max_rounds)
+  scale_to_peaks(levels, groups) else fail NotSettled { max_rounds }
+}
+
+// Returns none if a level has run off to infinity or isn't a number. No log is known to do that,
+// but the prover can't follow `exp`, and a caller can handle a failure better than a panic.
+fn scale_to_peaks(levels: [F64], groups: [Size]) -> List<Chance>? {
+  proved require levels.size == groups.size
+
+  claim never panics
+  claim if result is some(curve) { curve.size == groups.size }
+
   var peaks = Map<Size, F64>()
   for index, group in groups {
     edit peak = peaks.get_or_insert(group, levels[index])
     peak = max(peak, levels[index])
   }
 
-  List.filled_by(groups.size, index => Chance((levels[index] - peaks[groups[index]]).exp()))
+  var curve = List<Chance>()
+  for index, group in groups {
+    curve.push(try Chance.of((levels[index] - peaks[group]).exp()))
+  }
+
+  curve
 }
 
 fn shared_items(log: ClickLog, groups: [Size]) -> List<SharedItem> {
@@ -73,6 +89,8 @@ fn shared_items(log: ClickLog, groups: [Size]) -> List<SharedItem> {
 // A position's level is the logarithm of its examination, which can't underflow as a long chain of
 // ratios could.
 fn fit_levels(take items: List<SharedItem>, groups: [Size], max_rounds: Size) -> List<F64> {
+  claim if succeeds { result.size == groups.size }
+
   var levels = List.filled(groups.size, 0.0)
   for _ in 0..max_rounds {
     for edit item in items { item.fit_appeal(levels) }

@@ -131,3 +131,10 @@ test "wild and contradictory counts settle where each position has the clicks it
 
   for index, clicks in actual { expect (expected[index] / clicks - 1.0).abs() <= 1e-6 }
 }
+
+test "levels that aren't numbers give no curve, and no panic" {
+  expect scale_to_peaks([0.0, each(0.0 / 0.0, F64.infinity())], [1, 1]) is none
+}
+
+expect "{NotSettled { max_rounds: 3 }}"
+  == "the position curve hadn't settled when max_rounds (3) ran out"

@@ -1,5 +1,8 @@
 // A fitted model, and what it says about positions.
 
+// This has a release prove each index and each Chance here, and in the parts.
+must only panic explicitly
+
 part ordering, ranking, lemmas/estimates
 
 import ./chance { Chance, chance_of }
@@ -28,12 +31,15 @@ pub type Model {
   // Keyed by each group's top position.
   summaries: Map<Size, GroupSummary>,
 }
-  claim @group_tops.size == @log.positions.size
+  claim @group_tops.size == @log.positions.size and @examination.size == @log.positions.size
+  claim are_summarized(@group_tops, @summaries)
   claim are_named_by_top(@group_tops)
   claim keeps_links_together(@log, @options.link_clicks, @group_tops)
   claim joins_only_by_chains(@log, @options.link_clicks, @group_tops)
 
-data GroupSummary { size: Size, average_appeal: Chance }
+// A group's number of positions, and its totals over all queries and items.
+type GroupSummary { size: Int = 0, clicks: F64 = 0.0, looks: F64 = 0.0 }
+  claim @clicks >= 0.0 and @looks >= 0.0
 
 // Positions that can be compared with each other, and with no others. `top` is the first of them,
 // and serves as the group's name.
@@ -63,15 +69,33 @@ fn summarize(
   group_tops: [Size],
   examination: [Chance],
 ) -> Map<Size, GroupSummary> {
+  proved require group_tops.size == positions.size, examination.size == positions.size
+
+  claim are_summarized(group_tops, result)
+
   var summaries = Map<Size, GroupSummary>()
-  all_indexes = List.filled_by(positions.size, index => index)
-  for top, indexes in all_indexes.group_by(index => group_tops[index]) {
-    clicks = indexes.sum(index => F64(positions[index].clicks))
-    looks = indexes.sum(index => F64(positions[index].impressions) * examination[index])
-    summaries[top] = GroupSummary { size: indexes.size, average_appeal: chance_of(clicks, looks) }
+  for index, top in group_tops {
+    invariant every group: Size {
+      (summaries.get(group)?.size else 0) == group_tops[..index].count(other => other == group)
+    }
+
+    summaries.get_or_insert(top, GroupSummary {}).add(positions[index], examination[index])
   }
 
   summaries
+}
+
+fn GroupSummary.add(edit self, counts: Counts, examination: Chance) {
+  prove F64(counts.clicks) >= 0.0
+  @size += 1
+  @clicks += F64(counts.clicks)
+  @looks += expected_looks(counts, examination)
+}
+
+fn expected_looks(counts: Counts, examination: Chance) -> F64 {
+  claim result >= 0.0
+
+  F64(counts.impressions) * examination
 }
 
 // The top position of a position's group, or none if no list was that long.
@@ -120,9 +144,9 @@ pub fn Model.groups(self) -> List<Group> {
     every point in group.curve { (point.examination is none) == (group.curve.size == 1) }
   }
 
-  positions = List.filled_by(@group_tops.size, index => Size(index + 1))
+  positions = List.filled_by(@group_tops.size, index => index + 1)
   prove every position in 1..=@group_tops.size { positions[position - 1] == position }
-  by_group = positions.group_by(position => @group_tops[position - 1])
+  by_group = @split_by_group(positions)
   prove every top, members in by_group { @are_members(top, members) }
   prove every position in 1..=@group_tops.size { by_group.has(@group_tops[position - 1]) }
   tops = sorted_groups(by_group)
@@ -136,7 +160,7 @@ pub fn Model.groups(self) -> List<Group> {
   groups
 }
 
-fn Model.group(self, top: Size, members: [Size]) -> Group {
+fn Model.group(self, top: Size, members: [Int]) -> Group {
   proved require @are_members(top, members)
 
   claim result.top == top and result.curve.size == members.size
@@ -165,6 +189,22 @@ fn Model.group(self, top: Size, members: [Size]) -> Group {
   Group { top, curve }
 }
 
+fn Model.split_by_group(self, positions: [Int]) -> Map<Size, List<Int>> {
+  proved require every position in positions { 1 <= position <= @group_tops.size }
+  proved require is_rising(positions)
+
+  claim @is_split(positions, result)
+
+  var by_group = Map<Size, List<Int>>()
+  for at, position in positions {
+    invariant @is_split(positions[..at], by_group)
+
+    by_group.get_or_insert(@group_tops[position - 1], []).push(position)
+  }
+
+  by_group
+}
+
 fn sorted_groups<T: Any>(by_group: Map<Size, T>) -> List<Size> {
   claim every group in result { by_group.has(group) }
   claim every group, _ in by_group { result.has(group) }
@@ -177,4 +217,10 @@ fn sorted_groups<T: Any>(by_group: Map<Size, T>) -> List<Size> {
 
 spec fn Model.is_in(self, position: Int, group: Int) -> Bool {
   1 <= position <= @log.positions.size and @group_of(position) is some(top) and top == group
+}
+
+spec fn are_summarized(group_tops: [Size], summaries: Map<Size, GroupSummary>) -> Bool {
+  every top in group_tops {
+    summaries.get(top) is some(summary) and summary.size == group_tops.count(other => other == top)
+  }
 }

@@ -124,14 +124,9 @@ fn Model.estimates(self, query: Str, item: Str, placements: Placements) -> List<
 
   // Sorting makes the sums round the same way, whatever order the lists were recorded in.
   shown_at = placements.keys().sorted()
-  prove shown_at.all_distinct(position => position)
   prove every position in shown_at { placements.has(position) }
   prove every position, _ in placements { shown_at.has(position) }
-  by_group = shown_at.group_by(position => @group_tops[position - 1])
-  prove every group, positions in by_group { positions.all_distinct(position => position) } by {
-    filter_keeps_distinct(shown_at, position => @is_in(position, group))
-  }
-
+  by_group = @split_by_group(shown_at)
   prove every group, positions in by_group { @are_positions_in(placements, group, positions) }
   prove every position, _ in placements { by_group.has(@group_tops[position - 1]) }
 
@@ -159,6 +154,7 @@ fn Model.estimate(
 
   claim result.item == item and result.group == group and @is_exact(_query, result)
 
+  prove @is_in(positions[0], group) and @group_tops[positions[0] - 1] == group
   summary = @summaries[group]
   parts = positions.map(position => placements[position])
   counts = total(parts)
@@ -172,13 +168,19 @@ fn Model.estimate(
     counts,
   )
   prove @log.counts_at(_query, item, positions[0]).impressions > 0 and @is_in(positions[0], group)
-  looks =
-    positions.sum(position => F64(placements[position].impressions) * @examination[position - 1])
+  var looks = 0.0
+  for at, position in positions {
+    invariant looks >= 0.0
+
+    looks += expected_looks(parts[at], @examination[position - 1])
+  }
+
+  average = chance_of(summary.clicks, summary.looks)
   Estimate {
     item,
     group,
     counts,
-    chance: smoothed_appeal(counts.clicks, looks, summary.average_appeal, @options.smoothing),
+    chance: smoothed_appeal(counts.clicks, looks, average, @options.smoothing),
     is_corrected: summary.size > 1,
   }
 }
@@ -186,6 +188,8 @@ fn Model.estimate(
 // `looks` is how many times the item is expected to have been seen. It was certainly seen whenever
 // it was clicked, so a click at a rarely examined position isn't worth more than one look.
 fn smoothed_appeal(clicks: Int, looks: F64, average: Chance, smoothing: Size) -> Chance {
+  proved require clicks >= 0, looks >= 0.0
+
   chance_of(F64(clicks) + F64(smoothing) * average, max(looks, F64(clicks)) + F64(smoothing))
 }
 
@@ -207,7 +211,8 @@ spec fn Model.covers(self, query: Str, item: Str, estimates: [Estimate]) -> Bool
   }
 }
 
-// Whether the item was shown in the estimate's group, and has just its counts from there.
+// Whether the item was shown in the estimate's group, and has just its counts from there. It's
+// only called corrected if the group has more than one position.
 spec fn Model.is_exact(self, query: Str, estimate: Estimate) -> Bool {
   @was_shown_in(query, estimate.item, estimate.group)
     and @log.adds_up_to(
@@ -216,6 +221,7 @@ spec fn Model.is_exact(self, query: Str, estimate: Estimate) -> Bool {
       estimate.item,
       position => @is_in(position, estimate.group),
     )
+    and estimate.is_corrected == (@group_tops.count(top => top == estimate.group) > 1)
 }
 
 spec fn Model.was_shown_in(self, query: Str, item: Str, group: Int) -> Bool {

@@ -96,3 +96,25 @@ test "ties go by name, and not by what was shown first" {
   for item in ["c", "a", "b"] { record_many(edit log, "boots", 2, [(item, 1)]) }
   expect Model.fit(log).rankings("boots").map(names) == [["a", "b", "c"]]
 }
+
+test "chances stay in range when the curve falls further than a float can hold" {
+  // Each position is examined a twentieth as often as the one above, so the last is near 1e-338.
+  last = 261
+  fillers = List.filled_by(last, at => "filler {at}")
+  var log = ClickLog()
+  for upper in 1..last {
+    for position in upper..=upper + 1 {
+      shown = fillers[..position - 1] + ["link"]
+      log.record("query {upper}", shown, [position])
+      if position == upper { continue }
+      for _ in 1..20 { log.record("query {upper}", shown, []) }
+    }
+  }
+
+  model = Model.fit(log, each(unsmoothed, Options {}))
+  [group] = model.groups() else panic("there should be one group")
+  expect group.curve[0].examination == 1.0 and group.curve[last - 1].examination == 0.0
+  [ranking] = model.rankings("query {last - 1}") else panic("there should be one ranking")
+  expect ranking.items.size == last and ranking.items[0].item == "link"
+  expect ranking.items.all(estimate => 0.0 <= estimate.chance <= 1.0)
+}

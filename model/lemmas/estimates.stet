@@ -1,4 +1,4 @@
-// Terms and a lemma that only serve the proofs in ranking.stet.
+// Terms that only serve the proofs about groups and rankings.
 
 part of fitting
 
@@ -32,20 +32,32 @@ spec fn is_group_of(estimates: [Estimate], group: Int, members: [Estimate]) -> B
     }
 }
 
-proof fn filter_keeps_distinct(positions: [Int], is_kept: fn(Int) -> Bool) {
-  require positions.all_distinct(position => position)
-
-  claim positions.filter(is_kept).all_distinct(position => position)
-}
-
 // Whether these are a group's positions, from the top down.
-spec fn Model.are_members(self, top: Int, members: [Size]) -> Bool {
+spec fn Model.are_members(self, top: Int, members: [Int]) -> Bool {
   members.size > 0
     and (every position in members { @is_in(position, top) })
     and (every position in 1..=@group_tops.size {
       if @is_in(position, top) { members.has(position) }
     })
-    and every at in 0..members.size {
-      every above in 0..at { members[above] < members[at] }
+    and is_rising(members)
+}
+
+spec fn is_rising(positions: [Int]) -> Bool {
+  every at in 0..positions.size {
+    every above in 0..at { positions[above] < positions[at] }
+  }
+}
+
+// Whether each of the positions is filed once under its own group, in order, and nothing else is.
+spec fn Model.is_split(self, positions: [Int], by_group: Map<Size, List<Int>>) -> Bool {
+  (every top, members in by_group {
+    members.size > 0
+      and is_rising(members)
+      and every member in members { @is_in(member, top) and positions.has(member) }
+  })
+    and every position in positions {
+      1 <= position <= @group_tops.size
+        and by_group.get(@group_tops[position - 1]) is some(members)
+        and members.has(position)
     }
 }
