@@ -193,6 +193,20 @@ fn smoothed_appeal(clicks: Int, looks: F64, average: Chance, smoothing: Size) ->
   chance_of(F64(clicks) + F64(smoothing) * average, max(looks, F64(clicks)) + F64(smoothing))
 }
 
+// Being shown higher up means more looks. Without more clicks, those never raise a chance.
+pub proof fn looks_alone_never_help(
+  clicks: Int,
+  few: F64,
+  many: F64,
+  average: Chance,
+  smoothing: Size,
+) {
+  require clicks >= 0, 0.0 <= few <= many
+
+  claim smoothed_appeal(clicks, many, average, smoothing)
+    <= smoothed_appeal(clicks, few, average, smoothing)
+}
+
 // Whether there's one exact estimate for each group that the item was shown in, from the top down.
 spec fn Model.are_all_estimates(self, query: Str, item: Str, estimates: [Estimate]) -> Bool {
   (every estimate in estimates { estimate.item == item and @is_exact(query, estimate) })
