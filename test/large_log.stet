@@ -1,0 +1,44 @@
+// Fits a log that's too large for the ordinary tests, with the default options.
+
+import random
+import relevance { ClickLog, Model }
+
+const list_count = 200_000
+const query_count = 20_000
+const list_size = 10
+
+fn check(holds: Bool, rule: Str) {
+  if not holds { panic("broken: {rule}") }
+}
+
+fn main() {
+  var log = ClickLog(), rng = random.new(1), clicks = 0
+  items = List.filled_by(list_size, at => "item {at}")
+  for number in 0..list_count {
+    var shown = copy items, clicked = List<Int>()
+    shown.swap(rng.below(list_size), rng.below(list_size))
+    for position in 1..=list_size {
+      if rng.chance(0.3 / F64(position)) { clicked.push(position) }
+    }
+
+    log.record("query {number % query_count}", shown, clicked)
+    clicks += clicked.size
+  }
+
+  model = Model.fit(log)
+  [group] = model.groups() else panic("there should be one group")
+  for point in group.curve {
+    examination = point.examination else panic("every position is linked")
+    check((examination - 1.0 / F64(point.position)).abs() <= 0.02, "the true curve is recovered")
+  }
+
+  estimates = List
+    .filled_by(query_count, number => "query {number}")
+    .flat_map(query => model.rankings(query).flat_map(ranking => ranking.items))
+  check(estimates.size == query_count * list_size, "every item is ranked once")
+  check(
+    estimates.sum(estimate => estimate.counts.impressions) == list_count * list_size,
+    "every impression is counted",
+  )
+  check(estimates.sum(estimate => estimate.counts.clicks) == clicks, "every click is counted")
+}
