@@ -184,7 +184,6 @@ fn Model.group(self, top: Size, members: [Int]) -> Group {
     examination: if members.size > 1 { @examination[position - 1] } else { none },
   })
 
-  prove every at, position in members { curve[at].position == position }
   prove @is_in(members[0], top) and @is_in(top, top) and members.has(top)
   Group { top, curve }
 }

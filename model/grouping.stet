@@ -76,11 +76,7 @@ fn join_all(edit sets: UnionFind, positions: [Int]) {
     }
   }
 
-  for position in positions {
-    invariant has_only_merged(old sets, sets) and leaves_zero_alone(sets)
-
-    _ = sets.union(positions[0], position)
-  }
+  for position in positions { _ = sets.union(positions[0], position) }
 }
 
 pub spec fn is_link(

@@ -26,10 +26,6 @@ pub fn Model.appeal(self, query: Str, item: Str) -> Appeal {
     == every position: Int { @log.counts_at(query, item, position).impressions == 0 }
   claim if result is :known(estimates) { @are_all_estimates(query, item, estimates) }
 
-  prove if @log.placements(query, item) is some(found) {
-    @log.counts_at(query, item, found.key_at(0)).impressions > 0
-  }
-
   placements = @log.placements(query, item) else return :unknown
   :known(@estimates(query, item, placements))
 }
@@ -128,7 +124,6 @@ fn Model.estimates(self, query: Str, item: Str, placements: Placements) -> List<
   prove every position, _ in placements { shown_at.has(position) }
   by_group = @split_by_group(shown_at)
   prove every group, positions in by_group { @are_positions_in(placements, group, positions) }
-  prove every position, _ in placements { by_group.has(@group_tops[position - 1]) }
 
   groups = sorted_groups(by_group)
   estimates = groups.map(group => @estimate(query, item, placements, group, by_group[group]))

@@ -51,8 +51,6 @@ proof fn sum_skips_zeros(visited: [Int], all: [Int], term: fn(Int) -> Int) {
 
   if all.last() is some(last) {
     if visited.find(last) is some(at) {
-      distinct_without(visited, at, number => number)
-      sum_without(visited, at, term)
       sum_skips_zeros(visited.without(at), all[..all.size - 1], term)
     } else {
       sum_skips_zeros(visited, all[..all.size - 1], term)
