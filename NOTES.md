@@ -5,9 +5,10 @@
   rule 5 read strictly. Let position 2 be examined a tenth as often as position 1, with an average
   appeal of 0.2. In 50 lists, an item on top with 30 clicks (0.6 a look) outranks one below it with
   4 (0.8 a look, on 5 looks), though it wouldn't if they had swapped places. In 100 lists it no
-  longer does. `smoothing: 0` keeps the strict rule, and so would smoothing by impressions in place
-  of looks. But both let one lucky click far down win, and in simulations both left more truly
-  better items below worse ones, so the default stays. Should it be 0?
+  longer does. This favors the top item when both are above the average, and the lower one when both
+  are under it. `smoothing: 0` keeps the strict rule. But it lets one lucky click far down win, and
+  with simulated shoppers it left more truly better items below worse ones, so the default stays.
+  Should it be 0?
 - **When is an item "shared" by two positions?** Here, when it was *clicked* at both, for the same
   query. Being shown at both isn't enough: an item that nobody clicks says nothing about how its
   positions compare, and one click says nothing finite. So groups can be smaller than the chains of

@@ -69,22 +69,48 @@ someone with that query. The fit alternately estimates the appeals and the posit
   items' estimates have `is_corrected: false`. If your lists never change order, that's all of them.
 - **Comparable doesn't mean precise.** A link that rests on a click or two is noisy, and the noise
   adds up along a chain. Raise `link_clicks` to ask for more.
+- **Smoothing trusts looks, and low positions get few.** An item's looks are its impressions times
+  their positions' examination, and its chance is moved `smoothing / (looks + smoothing)` of the way
+  to its group's average. So a good item far down can rank below a less attractive one on top, until
+  it has had enough looks. Set `smoothing: 0` to rank purely by clicks per look.
+- **Ties go by name.** Chances within a billionth of each other can tie, so the last digits of a
+  ranking's chances may be out of order.
 
 Memory grows with the distinct queries, items and positions, at about 300 bytes for each query and
 item that's seen at a position or two. Ten million lists of ten items, over 100,000 queries, took
 about 35 s to make and record, 1.4 s to fit and 550 MB.
 
 ## What's proved
-- Recording a list adds exactly its impressions and clicks to each item at its position, and to the
-  positions' totals, and changes no other count. A list is refused exactly when a click is outside
-  it, and then nothing changes.
-- An item is reported as unknown exactly when it was never shown for that query.
-- Positions that no chain of shared items connects are never called comparable or put in one group,
-  and positions that a chain of links connects are always called comparable.
-- Every item in a ranking was shown for that query at a position in that ranking's group.
+These hold for every log and all options, on every call that returns.
 
-**Checked at run time:** every estimated chance has a type that only holds numbers from 0 to 1.
+- **Counts.** Recording a list adds exactly its impressions and clicks to each item at its position,
+  and to the positions' totals, and changes no other count. A list is refused exactly when a click
+  is outside it, and then nothing changes. `counts` is exactly the sum over the item's positions,
+  and an estimate's counts are exactly the sum over its group's.
+- **Unknown items.** An item is reported as unknown exactly when it was never shown for that query.
+- **Nothing is left out.** `appeal` and `rankings` give an item just one estimate in each group that
+  it was shown in for that query, and none in any other. `groups` has each position that a list
+  reached just once, in its own group and with its exact counts. All go from the top group down.
+- **Comparing.** Positions that no chain of shared items connects are never called comparable or put
+  in one group, and positions that a chain of links connects are always called comparable. A
+  position has an examination, and its items are called corrected, exactly when it isn't alone in
+  its group.
+- **Order.** No item is ranked above one whose chance is higher by more than a billionth of it, and
+  items with the same chance go by name.
+- **Range.** An item's chance is worked out to be from 0 to 1, with no check that could panic.
+- **Smoothing.** For the same clicks, the formula for a chance never gives more for more looks.
 
-**Only tested,** against a plain version, simulated users and worked examples: the values of the
-estimates, that a fit settles, the order of a ranking, that no shown item or position is left out of
-the rankings or groups, and the adding up of an item's counts over its positions.
+**Checked at run time**
+- Each examination is checked to be from 0 to 1, since the prover can't follow `exp`. If one weren't,
+  `Model.fit` would fail with `NotSettled`. No log is known to cause that.
+- The indexes inside the curve's solver are checked, and so is that a count fits in 64 bits and a
+  position in 32. Those would panic.
+
+**Only tested,** against a plain version (at several `link_clicks` and any `smoothing`), simulated
+users and worked examples:
+- That a fit settles, and doesn't fail with `NotSettled`.
+- The values of the curve, the looks and the chances, and that `appeal` and `rankings` give the same
+  chance.
+- So also rule 5 of NOTES.md: that with smoothing off the more attractive item leads wherever it was
+  shown, and how far smoothing can hold it back.
+- That equal appeals come out close enough to tie, and then go by name.
