@@ -2,7 +2,7 @@
 // it can't pass by the luck of how a number was rounded.
 
 import relevance { ClickLog, Model, Options }
-import ../model/helpers { are_near, record_many }
+import ../model/helpers { are_near, record_at, record_many }
 
 const unsmoothed = Options { smoothing: 0 }
 
@@ -57,14 +57,6 @@ test "smoothing doesn't break a tie at one position" (clicks: Few, rarity: Few, 
     record_many(edit log, "boots", (clicks + rarity) * times, [(common, clicks * times)])
     expect ranked_names(Model.fit(log), "boots") == [["a", "b"]]
   }
-}
-
-// Records a list with one item at this position, below others that are never clicked.
-fn record_at(edit log: ClickLog, query: Str, item: Str, position: Int, times: Int, clicks: Int) {
-  var rows = List<(Text, Int)>()
-  for above in 1..position { rows.push(("filler {above}", 0)) }
-  rows.push((item, clicks))
-  record_many(edit log, query, times, rows)
 }
 
 test "a tie holds from one end of a long chain of links to the other" {

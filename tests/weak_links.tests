@@ -2,7 +2,7 @@
 // rest of the log shows clearly.
 
 import relevance { ClickLog, Model, Options }
-import ../model/helpers { are_near, record_many }
+import ../model/helpers { are_near, record_at, record_many }
 
 const unsmoothed = Options { smoothing: 0 }
 
@@ -22,4 +22,50 @@ test "one lucky click on a hat, at a new position, leaves the boots as they were
 
   (names, chances) = ranked_boots(log, each(unsmoothed, Options {}))
   expect names == ["suede", "red"] and are_near(chances, [0.8, 0.4], 0.001)
+}
+
+type Tenths = Int where 1 <= it <= 10
+type Few = Int where 1 <= it <= 5
+
+// One end of a link, which can have any click rate from 1 down to about 1 in 200.
+data LinkEnd { clicks: Few, misses: Misses }
+type Misses = Int where 0 <= it <= 200
+
+// Each joins one more position to one of those above it.
+type Links = List<(Few, LinkEnd, LinkEnd)> where it.size <= 3
+
+fn record_link(edit log: ClickLog, query: Str, ends: [(Int, LinkEnd); 2]) {
+  for (position, end) in ends {
+    record_at(edit log, query, "link", position, end.clicks + end.misses, end.clicks)
+  }
+}
+
+// Shows two boots both ways round, just below `above` other positions. The lower one is examined
+// half as often, and each item gets just the clicks that it's due in 300 looks at the upper one.
+fn record_boots(edit log: ClickLog, above: Int, red: Tenths, suede: Tenths) {
+  for (item, appeal) in [("red", red), ("suede", suede)] {
+    record_at(edit log, "boots", item, above + 1, times: 200, clicks: 20 * appeal)
+    record_at(edit log, "boots", item, above + 2, times: 200, clicks: 10 * appeal)
+  }
+}
+
+test "whatever is linked on below them, items keep the chances that their own clicks show" (
+  red: Tenths,
+  suede: Tenths,
+  links: Links,
+) {
+  var log = ClickLog()
+  record_boots(edit log, above: 0, red, suede)
+  for at, (from, upper, lower) in links {
+    record_link(edit log, "link {at}", [(min(from, at + 2), upper), (at + 3, lower)])
+  }
+
+  for smoothing in [0, 5] {
+    model = Model.fit(log, Options { smoothing })
+    margin = F64(smoothing) / F64(300 + smoothing) + 1e-9
+    for (item, appeal) in [("red", red), ("suede", suede)] {
+      expect model.appeal("boots", item) is :known([estimate])
+        and (estimate.chance - F64(appeal) / 10.0).abs() <= margin
+    }
+  }
 }
