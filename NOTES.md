@@ -25,14 +25,16 @@
    the items in them.
 4. Every estimated chance is between zero and one.
 5. An item doesn't outrank a more attractive one just because it was shown higher up. An item's
-   looks are its impressions times their positions' examination, and its own appeal is its clicks
-   per look.
+   looks are its impressions times their positions' examination, taking that of the group's top
+   position as 1. Its own appeal is its clicks per look.
    - With smoothing off, items are ranked by their own appeal, wherever they were shown.
    - Smoothing moves that toward the group's average, by `smoothing / (looks + smoothing)` of the
      way, and does nothing else. So items with equal looks keep their order, none crosses the
      average, and only a lead that's smaller than those moves can be lost (see the first question).
    - With any smoothing, the same clicks from the same impressions are never worth more at a
      position that's examined more.
+6. A weak link doesn't spoil what the rest of the log shows clearly. An item that links a new
+   position on below a group changes the others' chances only through smoothing's average.
 
 ## Other rules
 - Queries and items are matched by their exact text, with no trimming or case folding.

@@ -63,16 +63,17 @@ someone with that query. The fit alternately estimates the appeals and the posit
 
 - **Groups.** An item that was clicked at two positions for one query links them, and a group is
   what chains of links connect. Never compare numbers from different groups.
-- **Scale.** Clicks only show examination × appeal, so each group's most examined position is
-  taken as 1. An item's chance is its chance of a click there.
+- **Scale.** Clicks only show examination × appeal, so the curve takes each group's most
+  examined position as 1. An item's chance is its chance of a click at its group's top position.
 - **Where the logs can't tell.** A position that's alone in its group has no examination, and its
   items' estimates have `is_corrected: false`. If your lists never change order, that's all of them.
 - **Comparable doesn't mean precise.** A link that rests on a click or two is noisy, and the noise
   adds up along a chain. Raise `link_clicks` to ask for more.
-- **Smoothing trusts looks, and low positions get few.** An item's looks are its impressions times
-  their positions' examination, and its chance is moved `smoothing / (looks + smoothing)` of the way
-  to its group's average. So a good item far down can rank below a less attractive one on top, until
-  it has had enough looks. Set `smoothing: 0` to rank purely by clicks per look.
+- **Smoothing trusts looks, and low positions get few.** An impression at the group's top position
+  is one look, and one elsewhere counts in proportion to its examination. An item's chance is moved
+  `smoothing / (looks + smoothing)` of the way to its group's average. So a good item far down can
+  rank below a less attractive one on top, until it has had enough looks. Set `smoothing: 0` to rank
+  purely by clicks per look.
 - **Ties go by name.** Chances within a billionth of each other can tie, so the last digits of a
   ranking's chances may be out of order.
 

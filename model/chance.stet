@@ -3,6 +3,9 @@ must not panic
 
 pub type Chance = F64 where 0.0 <= it <= 1.0
 
+// A quotient that, unlike a chance, can be above 1.
+pub type Ratio = F64 where 0.0 <= it <= F64.max_value()
+
 // The chance of something that happened `hits` times in about `tries` tries. The tries are only an
 // estimate, so a lucky run can have more hits than tries. Then every try was a hit.
 pub fn chance_of(hits: F64, tries: F64) -> Chance {

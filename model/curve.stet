@@ -8,7 +8,7 @@
 // The fit puts no prior or cap on the appeals. Either would make rarely shown items look more alike
 // than they are, and the curve would then take the credit for good items being shown first.
 
-import ./chance { Chance }
+import ./chance { Chance, Ratio }
 import ./click_log { ClickLog }
 import ./linear
 
@@ -33,19 +33,28 @@ data Cell { index: Size, impressions: F64, clicks: F64, expected: F64 = 0.0 }
 // says anything about the curve, since some appeal explains its clicks whatever the curve is.
 data SharedItem { cells: List<Cell>, clicks: F64 }
 
-// Returns each position's examination, from the top down, where the highest in each group is 1.
-// Clicks only show the product of examination and appeal, so that scale is a convention.
-pub fn estimate_curve(log: ClickLog, groups: [Size], max_rounds: Size) -> List<Chance>
+// How often a position is examined. Clicks only show the product of examination and appeal, so
+// that's only known next to another position of its group.
+pub data Exposure {
+  // Next to the most examined position, so that the curve can be reported as chances.
+  of_peak: Chance,
+  // Next to the top position. Items are measured by this, since the top is in the most lists, while
+  // one lucky click can make a rare position seem to be the peak.
+  of_top: Ratio,
+}
+
+// Returns each position's exposure, from the top down.
+pub fn estimate_curve(log: ClickLog, groups: [Size], max_rounds: Size) -> List<Exposure>
     fails NotSettled {
   claim if succeeds { result.size == groups.size }
 
   levels = fit_levels(shared_items(log, groups), groups, max_rounds)
-  scale_to_peaks(levels, groups) else fail NotSettled { max_rounds }
+  exposures(levels, groups) else fail NotSettled { max_rounds }
 }
 
 // Returns none if a level has run off to infinity or isn't a number. No log is known to do that,
 // but the prover can't follow `exp`, and a caller can handle a failure better than a panic.
-fn scale_to_peaks(levels: [F64], groups: [Size]) -> List<Chance>? {
+fn exposures(levels: [F64], groups: [Size]) -> List<Exposure>? {
   proved require levels.size == groups.size
 
   claim never panics
@@ -57,9 +66,11 @@ fn scale_to_peaks(levels: [F64], groups: [Size]) -> List<Chance>? {
     peak = max(peak, levels[index])
   }
 
-  var curve = List<Chance>()
+  var curve = List<Exposure>()
   for index, group in groups {
-    curve.push(try Chance.of((levels[index] - peaks[group]).exp()))
+    // A long chain of links can rise further than a float can hold.
+    of_top = try Ratio.of(min(levels[index].exp(), F64.max_value()))
+    curve.push(Exposure { of_peak: try Chance.of((levels[index] - peaks[group]).exp()), of_top })
   }
 
   curve
@@ -87,7 +98,7 @@ fn shared_items(log: ClickLog, groups: [Size]) -> List<SharedItem> {
 }
 
 // A position's level is the logarithm of its examination, which can't underflow as a long chain of
-// ratios could.
+// ratios could. Each group's top position has a level of 0.
 fn fit_levels(take items: List<SharedItem>, groups: [Size], max_rounds: Size) -> List<F64> {
   claim if succeeds { result.size == groups.size }
 

@@ -3,7 +3,7 @@ import ./grouping { find_groups }
 import ./helpers { are_near, record_many }
 
 fn curve_of(log: ClickLog) -> List<F64> {
-  estimate_curve(log, find_groups(log, 1), 200).map(chance => F64(chance))
+  estimate_curve(log, find_groups(log, 1), 200).map(exposure => F64(exposure.of_peak))
 }
 
 expect curve_of(ClickLog()).is_empty()
@@ -133,7 +133,7 @@ test "wild and contradictory counts settle where each position has the clicks it
 }
 
 test "levels that aren't numbers give no curve, and no panic" {
-  expect scale_to_peaks([0.0, each(0.0 / 0.0, F64.infinity())], [1, 1]) is none
+  expect exposures([0.0, each(0.0 / 0.0, F64.infinity())], [1, 1]) is none
 }
 
 expect "{NotSettled { max_rounds: 3 }}"

@@ -7,7 +7,7 @@ part ordering, ranking, lemmas/estimates
 
 import ./chance { Chance, chance_of }
 import ./click_log { ClickLog, Counts, Placements, total, total_is_exact, were_all_shown }
-import ./curve { NotSettled, estimate_curve }
+import ./curve { Exposure, NotSettled, estimate_curve }
 import ./grouping {
   LinkClicks, are_named_by_top, find_groups, joins_only_by_chains, keeps_links_together,
 }
@@ -27,11 +27,11 @@ pub type Model {
   pub readonly options: Options,
   // These have an entry for each position, from the top down.
   group_tops: List<Size>,
-  examination: List<Chance>,
+  exposures: List<Exposure>,
   // Keyed by each group's top position.
   summaries: Map<Size, GroupSummary>,
 }
-  claim @group_tops.size == @log.positions.size and @examination.size == @log.positions.size
+  claim @group_tops.size == @log.positions.size and @exposures.size == @log.positions.size
   claim are_summarized(@group_tops, @summaries)
   claim are_named_by_top(@group_tops)
   claim keeps_links_together(@log, @options.link_clicks, @group_tops)
@@ -59,17 +59,17 @@ pub fn Model.fit(take log: ClickLog, options: Options = Options {}) -> Model fai
   claim if succeeds { identical(result.log, old log) and result.options == options }
 
   group_tops = find_groups(log, options.link_clicks)
-  examination = estimate_curve(log, group_tops, options.max_rounds)
-  summaries = summarize(log.positions, group_tops, examination)
-  Model { log, options, group_tops, examination, summaries }
+  exposures = estimate_curve(log, group_tops, options.max_rounds)
+  summaries = summarize(log.positions, group_tops, exposures)
+  Model { log, options, group_tops, exposures, summaries }
 }
 
 fn summarize(
   positions: [Counts],
   group_tops: [Size],
-  examination: [Chance],
+  exposures: [Exposure],
 ) -> Map<Size, GroupSummary> {
-  proved require group_tops.size == positions.size, examination.size == positions.size
+  proved require group_tops.size == positions.size, exposures.size == positions.size
 
   claim are_summarized(group_tops, result)
 
@@ -79,23 +79,24 @@ fn summarize(
       (summaries.get(group)?.size else 0) == group_tops[..index].count(other => other == group)
     }
 
-    summaries.get_or_insert(top, GroupSummary {}).add(positions[index], examination[index])
+    summaries.get_or_insert(top, GroupSummary {}).add(positions[index], exposures[index])
   }
 
   summaries
 }
 
-fn GroupSummary.add(edit self, counts: Counts, examination: Chance) {
+fn GroupSummary.add(edit self, counts: Counts, exposure: Exposure) {
   prove F64(counts.clicks) >= 0.0
   @size += 1
   @clicks += F64(counts.clicks)
-  @looks += expected_looks(counts, examination)
+  @looks += expected_looks(counts, exposure)
 }
 
-fn expected_looks(counts: Counts, examination: Chance) -> F64 {
+// One impression at the group's top position counts as one look.
+fn expected_looks(counts: Counts, exposure: Exposure) -> F64 {
   claim result >= 0.0
 
-  F64(counts.impressions) * examination
+  F64(counts.impressions) * exposure.of_top
 }
 
 // The top position of a position's group, or none if no list was that long.
@@ -181,7 +182,7 @@ fn Model.group(self, top: Size, members: [Int]) -> Group {
   curve = members.map(position => CurvePoint {
     position,
     counts: @log.position_counts(position),
-    examination: if members.size > 1 { @examination[position - 1] } else { none },
+    examination: if members.size > 1 { @exposures[position - 1].of_peak } else { none },
   })
 
   prove @is_in(members[0], top) and @is_in(top, top) and members.has(top)

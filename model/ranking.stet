@@ -12,7 +12,7 @@ pub data Estimate {
   group: Size,
   // The item's counts at that group's positions.
   counts: Counts,
-  // The chance of a click if the item were shown at the group's most examined position.
+  // The chance of a click if the item were shown at the group's top position.
   chance: Chance,
   // False if the group has just one position, whose advantage is then still part of the chance.
   is_corrected: Bool,
@@ -167,7 +167,7 @@ fn Model.estimate(
   for at, position in positions {
     invariant looks >= 0.0
 
-    looks += expected_looks(parts[at], @examination[position - 1])
+    looks += expected_looks(parts[at], @exposures[position - 1])
   }
 
   average = chance_of(summary.clicks, summary.looks)

@@ -98,7 +98,9 @@ fn plain_groups(lists: Lists, link_clicks: Int) -> List<PlainGroup> {
   })
 }
 
-fn PlainGroup.looks(self, rows: [Showing]) -> F64 { rows.sum(row => @curve[row.position]) }
+fn PlainGroup.looks(self, rows: [Showing]) -> F64 {
+  rows.sum(row => @curve[row.position]) / @curve[@positions[0]]
+}
 
 fn PlainGroup.clicks_per_look(self, rows: [Showing]) -> F64 {
   min(F64(counts_of(rows).clicks) / @looks(rows), 1.0)

@@ -1,5 +1,5 @@
 import relevance { ClickLog, Counts, Estimate, Model, Options, Ranking }
-import ../model/helpers { are_near, record_many }
+import ../model/helpers { are_near, record_at, record_many }
 
 const unsmoothed = Options { smoothing: 0 }
 
@@ -95,6 +95,23 @@ test "ties go by name, and not by what was shown first" {
   var log = ClickLog()
   for item in ["c", "a", "b"] { record_many(edit log, "boots", 2, [(item, 1)]) }
   expect Model.fit(log).rankings("boots").map(names) == [["a", "b", "c"]]
+}
+
+test "chances stay in range when the curve rises further than a float can hold" {
+  // Each position is examined twenty times as often as the one above, so the last is near 1e338.
+  last = 261
+  var log = ClickLog()
+  for upper in 1..last {
+    record_at(edit log, "query {upper}", "link", upper, times: 20, clicks: 1)
+    record_at(edit log, "query {upper}", "link", upper + 1, times: 1, clicks: 1)
+  }
+
+  model = Model.fit(log, each(unsmoothed, Options {}))
+  [group] = model.groups() else panic("there should be one group")
+  expect group.curve[0].examination == 0.0 and group.curve[last - 1].examination == 1.0
+  expect model.rankings("query {last - 1}")[0].items.size == last
+  expect model.appeal("query 1", "link") is :known([estimate])
+    and (estimate.chance - 2.0 / F64(40 + model.options.smoothing)).abs() <= 1e-9
 }
 
 test "chances stay in range when the curve falls further than a float can hold" {
