@@ -24,6 +24,19 @@ test "one lucky click on a hat, at a new position, leaves the boots as they were
   expect names == ["suede", "red"] and are_near(chances, [0.8, 0.4], 0.001)
 }
 
+test "one lucky click above two boots doesn't put the one with more clicks first" {
+  var log = ClickLog()
+  record_many(edit log, "boots", 10_000, [("ad", 0), ("red", 4000), ("suede", 2000)])
+  record_many(edit log, "boots", 2000, [("ad", 0), ("suede", 1600), ("red", 200)])
+
+  // This makes position 2 seem to be examined a tenth as often as the top, so that both boots seem
+  // to have had more clicks than looks.
+  record_at(edit log, "hats", "cap", position: 1, times: 1, clicks: 1)
+  record_at(edit log, "hats", "cap", position: 2, times: 1000, clicks: 100)
+
+  expect ranked_boots(log, each(unsmoothed, Options {})).0 == ["suede", "red", "ad"]
+}
+
 type Tenths = Int where 1 <= it <= 10
 type Few = Int where 1 <= it <= 5
 
