@@ -82,3 +82,22 @@ test "whatever is linked on below them, items keep the chances that their own cl
     }
   }
 }
+
+test "however a link above them turns out, the more attractive of two items leads" (
+  red: Tenths,
+  suede: Tenths,
+  upper: LinkEnd,
+  lower: LinkEnd,
+) {
+  var log = ClickLog()
+  record_boots(edit log, above: 1, red, suede)
+  record_link(edit log, "link", [(1, upper), (2, lower)])
+  for options in [unsmoothed, Options {}] {
+    expect ranked_boots(log, options).0.first_where(name => name is "red" | "suede")
+      == if suede > red { "suede" } else { "red" }
+  }
+
+  // Now the better item can have far fewer clicks, since it's mostly shown lower down.
+  record_many(edit log, "boots", 2000, [("ad", 0), ("red", 200 * red), ("suede", 100 * suede)])
+  expect ranked_boots(log, unsmoothed).0[0] == if suede > red { "suede" } else { "red" }
+}
