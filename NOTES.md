@@ -34,16 +34,16 @@
    - With any smoothing, the same clicks from the same impressions are never worth more at a
      position that's examined more.
 6. A weak link doesn't spoil what the rest of the log shows clearly. An item that links a new
-   position on below a group changes the others' chances only through smoothing's average.
+   position on below a group changes the others' chances only through smoothing's average. Items
+   that seem to have had more clicks than looks are still ranked by rule 5.
 
 ## Other rules
 - Queries and items are matched by their exact text, with no trimming or case folding.
 - An item that appears twice in one list has two impressions. An empty list counts for nothing.
 - A group is named after its top position. Groups and rankings come from the top down.
-- Items with equal chances are ranked by name, and not by where they were shown. So that rounding
-  can't decide, the best item ties with all those within a billionth of its chance, and so on down.
+- Items with equal scores are ranked by name, and not by where they were shown. So that rounding
+  can't decide, the best item ties with all those within a billionth of its score, and so on down.
 - An item that was shown in several groups is ranked in each, on just its counts in that group.
-- An item is taken to have been seen at least as often as it was clicked, so lucky clicks at a rarely
-  examined position can't take its chance above 1.
-- Smoothing affects the items' chances, and never the curve or the groups.
+- The average that smoothing uses is the group's clicks per look over all queries, up to 1.
+- Smoothing affects the items' scores and chances, and never the curve or the groups.
 - A position that no list reached has no group, and isn't comparable even with itself.

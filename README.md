@@ -65,17 +65,19 @@ someone with that query. The fit alternately estimates the appeals and the posit
   what chains of links connect. Never compare numbers from different groups.
 - **Scale.** Clicks only show examination × appeal, so the curve takes each group's most
   examined position as 1. An item's chance is its chance of a click at its group's top position.
+- **Score and chance.** Rankings go by an estimate's `score`, which is its smoothed clicks per look.
+  Its `chance` is the same, up to 1. A score above 1 is a sign of luck, or of a weak link.
 - **Where the logs can't tell.** A position that's alone in its group has no examination, and its
   items' estimates have `is_corrected: false`. If your lists never change order, that's all of them.
 - **Comparable doesn't mean precise.** A link that rests on a click or two is noisy, and the noise
   adds up along a chain. Raise `link_clicks` to ask for more.
 - **Smoothing trusts looks, and low positions get few.** An impression at the group's top position
-  is one look, and one elsewhere counts in proportion to its examination. An item's chance is moved
+  is one look, and one elsewhere counts in proportion to its examination. An item's score is moved
   `smoothing / (looks + smoothing)` of the way to its group's average. So a good item far down can
   rank below a less attractive one on top, until it has had enough looks. Set `smoothing: 0` to rank
   purely by clicks per look.
-- **Ties go by name.** Chances within a billionth of each other can tie, so the last digits of a
-  ranking's chances may be out of order.
+- **Ties go by name.** Scores within a billionth of each other can tie, so the last digits of a
+  ranking's scores may be out of order.
 
 Memory grows with the distinct queries, items and positions, at about 300 bytes for each query and
 item that's seen at a position or two. Ten million lists of ten items, over 100,000 queries, took
@@ -96,10 +98,11 @@ These hold for every log and all options, on every call that returns.
   in one group, and positions that a chain of links connects are always called comparable. A
   position has an examination, and its items are called corrected, exactly when it isn't alone in
   its group.
-- **Order.** No item is ranked above one whose chance is higher by more than a billionth of it, and
-  items with the same chance go by name.
-- **Range.** An item's chance is worked out to be from 0 to 1, with no check that could panic.
-- **Smoothing.** For the same clicks, the formula for a chance never gives more for more looks.
+- **Order.** No item is ranked above one whose score or chance is higher by more than a billionth of
+  it, and items with the same score go by name.
+- **Range.** An item's chance is its score, up to 1. It's worked out to be from 0 to 1, with no
+  check that could panic.
+- **Smoothing.** For the same clicks, the formula for a score never gives more for more looks.
 
 **Checked at run time**
 - Each examination is checked to be from 0 to 1, since the prover can't follow `exp`. If one weren't,
@@ -110,8 +113,8 @@ These hold for every log and all options, on every call that returns.
 **Only tested,** against a plain version (at several `link_clicks` and any `smoothing`), simulated
 users and worked examples:
 - That a fit settles, and doesn't fail with `NotSettled`.
-- The values of the curve, the looks and the chances, and that `appeal` and `rankings` give the same
-  chance.
+- The values of the curve, the looks and the scores, and that `appeal` and `rankings` give the same
+  score.
 - So also rule 5 of NOTES.md: that with smoothing off the more attractive item leads wherever it was
-  shown, and how far smoothing can hold it back.
+  shown, and how far smoothing can hold it back. And rule 6, on weak links.
 - That equal appeals come out close enough to tie, and then go by name.

@@ -19,6 +19,7 @@ pub type Model = fitting.Model
 pub type NotSettled = curve.NotSettled
 
 pub type Chance = chance.Chance
+pub type Ratio = chance.Ratio
 pub type Group = fitting.Group
 pub type CurvePoint = fitting.CurvePoint
 pub type Appeal = fitting.Appeal

@@ -5,7 +5,7 @@ must only panic explicitly
 
 part ordering, ranking, lemmas/estimates
 
-import ./chance { Chance, chance_of }
+import ./chance { Chance, Ratio, chance_from, ratio_of }
 import ./click_log { ClickLog, Counts, Placements, total, total_is_exact, were_all_shown }
 import ./curve { Exposure, NotSettled, estimate_curve }
 import ./grouping {

@@ -56,6 +56,7 @@ test "a chain of near ties doesn't carry an item above one that's clearly better
     group: 1,
     counts: Counts {},
     chance,
+    score: chance,
     is_corrected: true,
   })
 

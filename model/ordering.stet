@@ -2,25 +2,25 @@
 
 part of fitting
 
-// Two items with the same appeal get chances that differ in their last few digits, by rounding and
-// by where the fit stopped. So a lead only counts if it's more than a billionth of the chance.
-// Rounding the chances instead would still split two that fell either side of a boundary.
-fn is_clearly_above(higher: Chance, lower: Chance) -> Bool { lower < higher * 0.999_999_999 }
+// Two items with the same appeal get scores that differ in their last few digits, by rounding and
+// by where the fit stopped. So a lead only counts if it's more than a billionth of the score.
+// Rounding the scores instead would still split two that fell either side of a boundary.
+fn is_clearly_above(higher: Ratio, lower: Ratio) -> Bool { lower < higher * 0.999_999_999 }
 
-// `level` is the highest chance among the items that this one ties with.
-data Entrant { level: Chance, estimate: Estimate }
+// `level` is the highest score among the items that this one ties with.
+data Entrant { level: Ratio, estimate: Estimate }
 
 fn goes_before(a: Entrant, b: Entrant) -> Bool {
   a.level > b.level or (a.level == b.level and a.estimate.item < b.estimate.item)
 }
 
-// Puts the highest chance first. The items that it isn't clearly above tie with it and go by name,
+// Puts the highest score first. The items that it isn't clearly above tie with it and go by name,
 // and so on down.
 fn best_first(take estimates: List<Estimate>) -> List<Estimate> {
   claim is_permutation(result, old estimates)
   claim is_best_first(result)
 
-  estimates.sort_by(estimate => -estimate.chance)
+  estimates.sort_by(estimate => -estimate.score)
   spec sorted = estimates
   var entrants = List<Entrant>()
   for at, estimate in take estimates {
@@ -37,12 +37,12 @@ fn best_first(take estimates: List<Estimate>) -> List<Estimate> {
     }
 
     invariant if at > 0 {
-      every later in at..sorted.size { sorted[later].chance <= entrants[at - 1].level }
+      every later in at..sorted.size { sorted[later].score <= entrants[at - 1].level }
     }
 
     level = match entrants.last() {
-      some(above) if not is_clearly_above(above.level, estimate.chance) => above.level
-      else => estimate.chance
+      some(above) if not is_clearly_above(above.level, estimate.score) => above.level
+      else => estimate.score
     }
 
     entrants.push(Entrant { level, estimate })
@@ -66,29 +66,35 @@ fn best_first(take estimates: List<Estimate>) -> List<Estimate> {
   }
 
   prove every at, entrant in entrants {
-    least_tie(ranked[at].chance) <= least_tie(entrant.level) <= entrant.level
+    least_tie(ranked[at].score) <= least_tie(entrant.level) <= entrant.level
   }
 
   ranked
 }
 
 // No item comes before one that's clearly better. And two are only out of the order of their names
-// if the first ties with a chance that's clearly above the second, so equal chances never are.
+// if the first ties with a score that's clearly above the second, so equal scores never are.
 spec fn is_best_first(ranked: [Estimate]) -> Bool {
   every at, lower in ranked {
     every above in 0..at {
       upper = ranked[above]
-      upper.chance >= least_tie(lower.chance)
+      upper.score >= least_tie(lower.score)
         and (upper.item <= lower.item or any best in ranked {
-          lower.chance < least_tie(best.chance) <= upper.chance <= best.chance
+          lower.score < least_tie(best.score) <= upper.score <= best.score
         })
     }
   }
 }
 
-spec fn least_tie(chance: F64) -> F64 { chance * 0.999_999_999 }
+spec fn have_falling_chances(ranked: [Estimate]) -> Bool {
+  every at, lower in ranked {
+    every above in 0..at { ranked[above].chance >= least_tie(lower.chance) }
+  }
+}
+
+spec fn least_tie(score: F64) -> F64 { score * 0.999_999_999 }
 
 spec fn has_fair_level(entrant: Entrant, estimates: [Estimate]) -> Bool {
-  least_tie(entrant.level) <= entrant.estimate.chance <= entrant.level
-    and any best in estimates { identical(best.chance, entrant.level) }
+  least_tie(entrant.level) <= entrant.estimate.score <= entrant.level
+    and any best in estimates { identical(best.score, entrant.level) }
 }

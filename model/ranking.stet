@@ -14,6 +14,9 @@ pub data Estimate {
   counts: Counts,
   // The chance of a click if the item were shown at the group's top position.
   chance: Chance,
+  // What rankings go by. It's the same as the chance, except that it goes on above 1 where the item
+  // seems to have had more clicks than looks.
+  score: Ratio,
   // False if the group has just one position, whose advantage is then still part of the chance.
   is_corrected: Bool,
 }
@@ -64,7 +67,15 @@ pub fn Model.rankings(self, query: Str) -> List<Ranking> {
 
   claim every ranking in result { is_best_first(ranking.items) }
 
-  into_rankings(@query_estimates(query))
+  // So the chances fall too.
+  claim every ranking in result { have_falling_chances(ranking.items) }
+
+  rankings = into_rankings(@query_estimates(query))
+  prove every ranking in rankings { have_falling_chances(ranking.items) } by {
+    chances_follow_scores(ranking.items)
+  }
+
+  rankings
 }
 
 fn into_rankings(estimates: [Estimate]) -> List<Ranking> {
@@ -170,25 +181,27 @@ fn Model.estimate(
     looks += expected_looks(parts[at], @exposures[position - 1])
   }
 
-  average = chance_of(summary.clicks, summary.looks)
+  average = chance_from(ratio_of(summary.clicks, summary.looks))
+  score = smoothed_appeal(counts.clicks, looks, average, @options.smoothing)
   Estimate {
     item,
     group,
     counts,
-    chance: smoothed_appeal(counts.clicks, looks, average, @options.smoothing),
+    chance: chance_from(score),
+    score,
     is_corrected: summary.size > 1,
   }
 }
 
-// `looks` is how many times the item is expected to have been seen. It was certainly seen whenever
-// it was clicked, so a click at a rarely examined position isn't worth more than one look.
-fn smoothed_appeal(clicks: Int, looks: F64, average: Chance, smoothing: Size) -> Chance {
+// `looks` is how many times the item is expected to have been seen. A weak link can put that far
+// under the clicks for many items at once, so capping the result would lose their order.
+fn smoothed_appeal(clicks: Int, looks: F64, average: Chance, smoothing: Size) -> Ratio {
   proved require clicks >= 0, looks >= 0.0
 
-  chance_of(F64(clicks) + F64(smoothing) * average, max(looks, F64(clicks)) + F64(smoothing))
+  ratio_of(F64(clicks) + F64(smoothing) * average, looks + F64(smoothing))
 }
 
-// Being shown higher up means more looks. Without more clicks, those never raise a chance.
+// Being shown higher up means more looks. Without more clicks, those never raise a score.
 pub proof fn looks_alone_never_help(
   clicks: Int,
   few: F64,
@@ -221,7 +234,8 @@ spec fn Model.covers(self, query: Str, item: Str, estimates: [Estimate]) -> Bool
 }
 
 // Whether the item was shown in the estimate's group, and has just its counts from there. It's
-// only called corrected if the group has more than one position.
+// only called corrected if the group has more than one position, and its chance is its score, up
+// to 1.
 spec fn Model.is_exact(self, query: Str, estimate: Estimate) -> Bool {
   @was_shown_in(query, estimate.item, estimate.group)
     and @log.adds_up_to(
@@ -231,6 +245,7 @@ spec fn Model.is_exact(self, query: Str, estimate: Estimate) -> Bool {
       position => @is_in(position, estimate.group),
     )
     and estimate.is_corrected == (@group_tops.count(top => top == estimate.group) > 1)
+    and estimate.chance == min(F64(estimate.score), 1.0)
 }
 
 spec fn Model.was_shown_in(self, query: Str, item: Str, group: Int) -> Bool {

@@ -15,7 +15,7 @@ data Showing { query: Query, item: Item, position: Int, is_clicked: Bool }
 
 // A position that's alone in its group has an examination of 1 here.
 data PlainGroup { positions: List<Int>, showings: List<Showing>, curve: Map<Int, F64> }
-data PlainEstimate { item: Text, counts: Counts, chance: F64 }
+data PlainEstimate { item: Text, counts: Counts, score: F64 }
 
 fn log_of(lists: Lists) -> ClickLog {
   var log = ClickLog()
@@ -103,29 +103,28 @@ fn PlainGroup.looks(self, rows: [Showing]) -> F64 {
 }
 
 fn PlainGroup.clicks_per_look(self, rows: [Showing]) -> F64 {
-  min(F64(counts_of(rows).clicks) / @looks(rows), 1.0)
+  F64(counts_of(rows).clicks) / @looks(rows)
 }
 
-// The query's items in this group, by name. Each chance is a mix of the item's own clicks per look
+// The query's items in this group, by name. Each score is a mix of the item's own clicks per look
 // and the group's, which count for its looks and for the smoothing.
 fn PlainGroup.estimates(self, query: Query, smoothing: Size) -> List<PlainEstimate> {
   Item.all.filter_map(item => {
     rows = @showings.filter(showing => showing.query == query and showing.item == item)
     if rows.is_empty() { return none }
-    counts = counts_of(rows)
-    looks = max(@looks(rows), F64(counts.clicks))
+    looks = @looks(rows)
     trust = looks / (looks + F64(smoothing))
-    chance = trust * @clicks_per_look(rows) + (1.0 - trust) * @clicks_per_look(@showings)
-    PlainEstimate { item: item.name, counts, chance }
+    score = trust * @clicks_per_look(rows) + (1.0 - trust) * min(@clicks_per_look(@showings), 1.0)
+    PlainEstimate { item: item.name, counts: counts_of(rows), score }
   })
 }
 
 // Picks out the best each time, with any that are within a billionth of it. They're given by name.
 fn plain_order(estimates: [PlainEstimate]) -> List<Text> {
-  best = estimates.max_by(estimate => estimate.chance) else return []
-  least = best.chance - best.chance / 1e9
-  estimates.filter(estimate => estimate.chance >= least).map(estimate => estimate.item)
-    + plain_order(estimates.filter(estimate => estimate.chance < least))
+  best = estimates.max_by(estimate => estimate.score) else return []
+  least = best.score - best.score / 1e9
+  estimates.filter(estimate => estimate.score >= least).map(estimate => estimate.item)
+    + plain_order(estimates.filter(estimate => estimate.score < least))
 }
 
 test "the groups and the curve match the plain version" (
@@ -167,7 +166,8 @@ fn expect_plain_rankings(model: Model, groups: [PlainGroup], smoothing: Size) {
         expect estimate.item == plain[index].item and estimate.group == ranking.group
         expect estimate.counts == plain[index].counts
         expect estimate.is_corrected == (used[at].positions.size > 1)
-        expect (estimate.chance - plain[index].chance).abs() <= 1e-6
+        expect (estimate.score - plain[index].score).abs() <= 1e-6
+        expect (estimate.chance - min(plain[index].score, 1.0)).abs() <= 1e-6
       }
 
       expect ranking.items.map(estimate => estimate.item) == plain_order(plain)

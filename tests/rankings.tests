@@ -39,6 +39,7 @@ test "items at positions that can't be compared aren't ranked against each other
       group: 1,
       counts: Counts { impressions: 10, clicks: 5 },
       chance: 0.5,
+      score: 0.5,
       is_corrected: false,
     },
   ]
@@ -79,16 +80,18 @@ test "one lucky click doesn't put an item first, unless smoothing is off" {
   expect names(Model.fit(log, unsmoothed).rankings("boots")[0]) == ["lucky", "steady", "dull"]
 }
 
-test "a click at a rarely examined position counts as one look" {
+test "a click at a rarely examined position can take a score above 1, but not a chance" {
   var log = ClickLog()
   record_many(edit log, "boots", 100, [("red", 50)])
   record_many(edit log, "boots", 100, [("blue", 0), ("red", 5)])
   log.record("hats", ["cap", "beret"], [2])
-  expect chances(Model.fit(log, unsmoothed).rankings("hats")[0]) == [1.0, 0.0]
+  raw = Model.fit(log, unsmoothed).rankings("hats")[0]
+  expect chances(raw) == [1.0, 0.0]
+  expect are_near(raw.items.map(estimate => F64(estimate.score)), [10.0, 0.0], 1e-5)
 
   average = 56.0 / (201.0 + 10.1)
   smoothed = chances(Model.fit(log).rankings("hats")[0])
-  expect are_near(smoothed, [(1.0 + 5.0 * average) / 6.0, 5.0 * average / 6.0], 1e-5)
+  expect are_near(smoothed, [(1.0 + 5.0 * average) / 5.1, 5.0 * average / 6.0], 1e-5)
 }
 
 test "ties go by name, and not by what was shown first" {
