@@ -94,31 +94,36 @@ test "swaps of neighbors carry the curve down a long list" {
   expect are_near(ratios(items, 300), curve, 1e-7)
 }
 
-// Counts of any size from 1 to a billion, which needn't agree with any curve.
-fn wild_cell(edit rng: random.Rng, index: Size, least_clicks: F64) -> Cell {
-  impressions = (10.0).pow(9.0 * rng.float()).floor()
+// Counts of any size from 1 to 10^digits, which needn't agree with any curve.
+fn wild_cell(edit rng: random.Rng, index: Size, least_clicks: F64, digits: F64 = 9.0) -> Cell {
+  impressions = (10.0).pow(digits * rng.float()).floor()
   clicks = max((impressions + 1.0).pow(rng.float()).floor() - 1.0, least_clicks)
   Cell { index, impressions, clicks }
 }
 
-test "wild and contradictory counts settle where each position has the clicks it should" (
-  seed: u32,
-) {
-  var rng = random.new(seed), items = List<SharedItem>()
-  position_count = 2 + rng.below(8)
-  for index in 1..position_count {
-    link = [wild_cell(edit rng, rng.below(index), 1.0), wild_cell(edit rng, index, 1.0)]
-    items.push(SharedItem { cells: link, clicks: link[0].clicks + link[1].clicks })
-  }
+fn item_of(take cells: List<Cell>) -> SharedItem {
+  clicks = cells.sum(cell => cell.clicks)
+  SharedItem { cells, clicks }
+}
 
-  for _ in 0..rng.below(6) {
-    indexes =
-      rng.sample(List.filled_by(position_count, index => index), 2 + rng.below(position_count - 1))
-    cells =
-      indexes.map(index => wild_cell(edit rng, index, if index == indexes[0] { 1.0 } else { 0.0 }))
-    items.push(SharedItem { cells, clicks: cells.sum(cell => cell.clicks) })
-  }
+// An item at any few positions, which was clicked at one of them at least.
+fn wild_item(
+  edit rng: random.Rng,
+  position_count: Size,
+  most_cells: Size,
+  digits: F64 = 9.0,
+) -> SharedItem {
+  indexes =
+    rng.sample(List.filled_by(position_count, index => index), 2 + rng.below(most_cells - 1))
+  item_of(
+    indexes.map(
+      index => wild_cell(edit rng, index, if index == indexes[0] { 1.0 } else { 0.0 }, digits)
+    )
+  )
+}
 
+// The fit has to settle where each position is expected to have the clicks that it had.
+fn expect_settles(items: [SharedItem], position_count: Size) {
   curve = ratios(items, position_count)
   var actual = List.filled(position_count, 0.0), expected = List.filled(position_count, 0.0)
   for item in items {
@@ -130,6 +135,62 @@ test "wild and contradictory counts settle where each position has the clicks it
   }
 
   for index, clicks in actual { expect (expected[index] / clicks - 1.0).abs() <= 1e-6 }
+}
+
+test "wild and contradictory counts settle where each position has the clicks it should" (
+  seed: u32,
+) {
+  var rng = random.new(seed), items = List<SharedItem>()
+  position_count = 2 + rng.below(8)
+  for index in 1..position_count {
+    items.push(item_of([
+      wild_cell(edit rng, rng.below(index), 1.0),
+      wild_cell(edit rng, index, 1.0),
+    ]))
+  }
+
+  for _ in 0..rng.below(6) {
+    items.push(wild_item(edit rng, position_count, position_count))
+  }
+
+  expect_settles(items, position_count)
+}
+
+test "a chain of a hundred wild links settles" {
+  var rng = random.new(each(0..10)), items = List<SharedItem>()
+  for index in 1..100 {
+    items.push(item_of([
+      wild_cell(edit rng, index - 1, 1.0, digits: 7.0),
+      wild_cell(edit rng, index, 1.0, digits: 7.0),
+    ]))
+  }
+
+  for _ in 0..2 {
+    items.push(wild_item(edit rng, 100, most_cells: 4, digits: 7.0))
+  }
+
+  expect_settles(items, 100)
+}
+
+// Each link says that the next position is examined less, and the last comes round to the first.
+// The weakest links take the strain, and the levels between two of those are barely determined.
+test "a ring of links that contradict each other settles" (seed: u32) {
+  var rng = random.new(seed), items = List<SharedItem>()
+  position_count = 4 + rng.below(40)
+  steepest = (10.0).pow(3.0 * rng.float())
+  busiest = (10.0).pow(6.0 * rng.float())
+  weakest = (busiest.pow(rng.float()) / 2.0).ceil()
+  weak_links = rng.sample(List.filled_by(position_count, index => index), 2 + rng.below(3))
+  for index in 0..position_count {
+    clicks = weakest + if weak_links.has(index) { 0.0 } else { (busiest * rng.float()).ceil() }
+    impressions = (clicks * steepest.pow(rng.float())).ceil()
+    items.push(item_of([
+      Cell { index, impressions: clicks, clicks },
+      Cell { index: (index + 1) % position_count, impressions, clicks },
+    ]))
+  }
+
+  expect_settles(items, position_count)
 }
 
 test "levels that aren't numbers give no curve, and no panic" {
