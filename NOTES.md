@@ -46,4 +46,5 @@
 - An item that was shown in several groups is ranked in each, on just its counts in that group.
 - The average that smoothing uses is the group's clicks per look over all queries, up to 1.
 - Smoothing affects the items' scores and chances, and never the curve or the groups.
+- Links that contradict each other can leave many curves that fit equally well. The fit gives one.
 - A position that no list reached has no group, and isn't comparable even with itself.

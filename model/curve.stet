@@ -8,6 +8,7 @@
 // The fit puts no prior or cap on the appeals. Either would make rarely shown items look more alike
 // than they are, and the curve would then take the credit for good items being shown first.
 
+import math { dot }
 import ./chance { Chance, Ratio }
 import ./click_log { ClickLog }
 import ./linear
@@ -24,6 +25,15 @@ NotSettled is Shown {
 // The fit ends when a round changes no ratio of examinations by more than this fraction. By then
 // each round squares the error, so what's left is far smaller.
 const tolerance = 1e-6
+
+// Where links contradict each other, a wide range of levels can fit equally well, and rounding
+// keeps them moving. So the fit also ends when its promise stops falling, once that's under this.
+// The step is then less than a thousandth of the log's own margin of error.
+const negligible_promise = 1e-6
+
+// A round's change in levels. `promise` is twice the gain in log-likelihood that it's expected to
+// bring, which is also the square of its length in standard errors.
+data Step { values: List<F64>, is_complete: Bool, promise: F64 }
 
 // An item at one position, whose index counts from 0. `expected` is the number of clicks that the
 // current estimates predict.
@@ -102,7 +112,7 @@ fn shared_items(log: ClickLog, groups: [Size]) -> List<SharedItem> {
 fn fit_levels(take items: List<SharedItem>, groups: [Size], max_rounds: Size) -> List<F64> {
   claim if succeeds { result.size == groups.size }
 
-  var levels = List.filled(groups.size, 0.0)
+  var levels = List.filled(groups.size, 0.0), last_promise = F64.infinity()
   for _ in 0..max_rounds {
     for edit item in items { item.fit_appeal(levels) }
 
@@ -112,7 +122,9 @@ fn fit_levels(take items: List<SharedItem>, groups: [Size], max_rounds: Size) ->
     // A large step can overshoot, but this much of it always improves the fit.
     fraction = if change <= 1.0 { 1.0 } else { (1.0 + change).ln() / change }
     for index, edit level in levels { level += fraction * step.values[index] }
-    if step.is_complete and change <= tolerance { return levels }
+    has_stalled = last_promise <= step.promise <= negligible_promise
+    if step.is_complete and (change <= tolerance or has_stalled) { return levels }
+    last_promise = step.promise
   }
 
   fail NotSettled { max_rounds }
@@ -140,7 +152,7 @@ fn SharedItem.fit_appeal(edit self, levels: [F64]) {
 //
 // What an item's other cells gain, its first cell loses. Working the first out from the others
 // keeps its rounding errors from swamping a few swaps.
-fn curve_step(items: [SharedItem], groups: [Size]) -> linear.Solution {
+fn curve_step(items: [SharedItem], groups: [Size]) -> Step {
   var surplus = List.filled(groups.size, 0.0), weights = List.filled(groups.size, 0.0)
   for item in items {
     first = item.cells[0].index
@@ -159,7 +171,10 @@ fn curve_step(items: [SharedItem], groups: [Size]) -> linear.Solution {
     1.0 / weights[index]
   })
 
-  linear.solve(surplus, scales, step => clicks_gained(items, step))
+  linear.Solution { values, is_complete } =
+    linear.solve(surplus, scales, step => clicks_gained(items, step))
+  promise = dot(surplus, values)
+  Step { values, is_complete, promise }
 }
 
 // How each position's expected clicks would change with a small step in the levels, if each item's
