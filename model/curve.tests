@@ -172,6 +172,16 @@ test "a chain of a hundred wild links settles" {
   expect_settles(items, 100)
 }
 
+test "a chain of a hundred links with counts of up to a billion settles" {
+  var rng = random.new(1882), items = List<SharedItem>()
+  for index in 1..100 {
+    items.push(item_of([wild_cell(edit rng, index - 1, 1.0), wild_cell(edit rng, index, 1.0)]))
+  }
+
+  for _ in 0..rng.below(6) { items.push(wild_item(edit rng, 100, most_cells: 4)) }
+  expect_settles(items, 100)
+}
+
 // Each link says that the next position is examined less, and the last comes round to the first.
 // The weakest links take the strain, and the levels between two of those are barely determined.
 test "a ring of links that contradict each other settles" (seed: u32) {
