@@ -1,3 +1,4 @@
+import random
 import ./helpers { are_near }
 
 fn multiply_sample(x: [F64]) -> List<F64> { [4.0 * x[0] + x[1], x[0] + 3.0 * x[1]] }
@@ -14,3 +15,22 @@ test "a scale of 0 holds a value at 0" {
 
 expect solve([0.0, 0.0], [1.0, 1.0], multiply_sample)
   == Solution { values: [0.0, 0.0], is_complete: true }
+
+// Each value is tied to the one before it, and the first to 0, with these strengths.
+fn multiply_chain(strengths: [F64], x: [F64]) -> List<F64> {
+  pulls = List.filled_by(x.size, at => strengths[at] * (x[at] - (x.get(at - 1) else 0.0)))
+  List.filled_by(x.size, at => pulls[at] - (pulls.get(at + 1) else 0.0))
+}
+
+test "it has enough steps for a long chain of very uneven strengths" (seed: u32) {
+  var rng = random.new(seed)
+  size = 1 + rng.below(200)
+  strengths = List.filled_by(size, _ => (10.0).pow(9.0 * rng.float()))
+  scales = List.filled_by(size, at => 1.0 / (strengths[at] + (strengths.get(at + 1) else 0.0)))
+
+  // A pull of 1 on the far end stretches each tie by one over its strength.
+  target = List.filled_by(size, at => if at == size - 1 { 1.0 } else { 0.0 })
+  solution = solve(target, scales, x => multiply_chain(strengths, x))
+  expect solution.is_complete
+  expect (solution.values[size - 1] / strengths.sum(strength => 1.0 / strength) - 1.0).abs() <= 1e-3
+}
