@@ -19,8 +19,9 @@ pub fn solve(target: [F64], scales: [F64], multiply: fn([F64]) -> List<F64>) -> 
   var error = dot(residual, direction)
   goal = error * reduction
 
-  // With exact arithmetic it would need one step for each unknown. The rest allow for rounding.
-  for _ in 0..10 * target.size {
+  // With exact arithmetic it would need one step for each unknown. Rounding can make that dozens,
+  // where some parts of the matrix are a billion times the size of others.
+  for _ in 0..100 * target.size {
     if error <= goal { break }
     effect = multiply(direction)
     distance = error / dot(direction, effect)
