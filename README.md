@@ -93,7 +93,8 @@ These hold for every log and all options, on every call that returns.
 - **Unknown items.** An item is reported as unknown exactly when it was never shown for that query.
 - **Nothing is left out.** `appeal` and `rankings` give an item just one estimate in each group that
   it was shown in for that query, and none in any other. `groups` has each position that a list
-  reached just once, in its own group and with its exact counts. All go from the top group down.
+  reached just once, in its own group and with its exact counts, and has no others. All go from the
+  top group down.
 - **Comparing.** Positions that no chain of shared items connects are never called comparable or put
   in one group, and positions that a chain of links connects are always called comparable. A
   position has an examination, and its items are called corrected, exactly when it isn't alone in

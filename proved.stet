@@ -20,6 +20,7 @@ pub proof fn unconnected_positions_are_never_comparable(
   }
 
   claim not model.are_comparable(inside, outside) and not model.are_comparable(outside, inside)
+  claim if model.group_of(inside) is some(group) { model.group_of(outside) != group }
 }
 
 pub proof fn linked_positions_are_comparable(

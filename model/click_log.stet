@@ -19,6 +19,8 @@ pub type ClickLog {
     every _, placements in items { were_all_shown(placements, @positions.size) }
   }
 
+  claim every counts in @positions { counts.impressions > 0 }
+
 // A click was given for a position that its list doesn't have.
 pub data NoSuchPosition { position: Int, list_size: Size }
 
