@@ -9,6 +9,14 @@
   are under it. `smoothing: 0` keeps the strict rule. But it lets one lucky click far down win, and
   with simulated shoppers it left more truly better items below worse ones, so the default stays.
   Should it be 0?
+- **Should one click be enough to link two positions?** Here, yes, since `link_clicks` is 1 by
+  default. Such a link can be out by 100 times. It then puts the whole curve on one side of it out by
+  that much, and can lift every item below it to a chance of 1. Those items also seem to have had few
+  looks, so smoothing can lose a clear lead between them: 0.8 to 0.4, on 120 lists. A higher default
+  would prevent that, but would leave more positions that can't be compared. Should it be higher?
+- **At which position is an item's chance measured?** Here, at the top of its group, which is shown
+  the most. The alternative is the most examined position, where the curve is 1. They're usually the
+  same, but one lucky click can make a rare position seem the most examined.
 - **When is an item "shared" by two positions?** Here, when it was *clicked* at both, for the same
   query. Being shown at both isn't enough: an item that nobody clicks says nothing about how its
   positions compare, and one click says nothing finite. So groups can be smaller than the chains of
@@ -26,16 +34,15 @@
 4. Every estimated chance is between zero and one.
 5. An item doesn't outrank a more attractive one just because it was shown higher up. An item's
    looks are its impressions times their positions' examination, taking that of the group's top
-   position as 1. Its own appeal is its clicks per look.
+   position as 1. Its own appeal is its clicks per look, even where that comes out above 1.
    - With smoothing off, items are ranked by their own appeal, wherever they were shown.
    - Smoothing moves that toward the group's average, by `smoothing / (looks + smoothing)` of the
      way, and does nothing else. So items with equal looks keep their order, none crosses the
      average, and only a lead that's smaller than those moves can be lost (see the first question).
    - With any smoothing, the same clicks from the same impressions are never worth more at a
      position that's examined more.
-6. A weak link doesn't spoil what the rest of the log shows clearly. An item that links a new
-   position on below a group changes the others' chances only through smoothing's average. Items
-   that seem to have had more clicks than looks are still ranked by rule 5.
+6. An item that links a new position on below a group changes the other items' chances only through
+   the average that smoothing uses, however lucky its clicks were.
 
 ## Other rules
 - Queries and items are matched by their exact text, with no trimming or case folding.

@@ -70,7 +70,8 @@ someone with that query. The fit alternately estimates the appeals and the posit
 - **Where the logs can't tell.** A position that's alone in its group has no examination, and its
   items' estimates have `is_corrected: false`. If your lists never change order, that's all of them.
 - **Comparable doesn't mean precise.** A link that rests on a click or two is noisy, and the noise
-  adds up along a chain. Raise `link_clicks` to ask for more.
+  adds up along a chain. It can lift all the items below it, and leave them so few looks that
+  smoothing upsets their order. Raise `link_clicks` to ask for more.
 - **Smoothing trusts looks, and low positions get few.** An impression at the group's top position
   is one look, and one elsewhere counts in proportion to its examination. An item's score is moved
   `smoothing / (looks + smoothing)` of the way to its group's average. So a good item far down can
@@ -78,6 +79,9 @@ someone with that query. The fit alternately estimates the appeals and the posit
   purely by clicks per look.
 - **Ties go by name.** Scores within a billionth of each other can tie, so the last digits of a
   ranking's scores may be out of order.
+
+A fit's time grows with the square of the longest chain of links. A chain of 3,000 positions took up
+to 4 s.
 
 Memory grows with the distinct queries, items and positions, at about 300 bytes for each query and
 item that's seen at a position or two. Ten million lists of ten items, over 100,000 queries, took
@@ -106,8 +110,9 @@ These hold for every log and all options, on every call that returns.
 - **Smoothing.** For the same clicks, the formula for a score never gives more for more looks.
 
 **Checked at run time**
-- Each examination is checked to be from 0 to 1, since the prover can't follow `exp`. If one weren't,
-  `Model.fit` would fail with `NotSettled`. No log is known to cause that.
+- Each examination is checked to be from 0 to 1, and each impression's looks not to be negative, since
+  the prover can't follow `exp`. Otherwise `Model.fit` would fail with `NotSettled`. No log is known
+  to cause that.
 - The indexes inside the curve's solver are checked, and so is that a count fits in 64 bits and a
   position in 32. Those would panic.
 
@@ -117,5 +122,6 @@ users and worked examples:
 - The values of the curve, the looks and the scores, and that `appeal` and `rankings` give the same
   score.
 - So also rule 5 of NOTES.md: that with smoothing off the more attractive item leads wherever it was
-  shown, and how far smoothing can hold it back. And rule 6, on weak links.
+  shown, and how far smoothing can hold it back. And rule 6, that a lucky click further down
+  can't rescale the chances above it.
 - That equal appeals come out close enough to tie, and then go by name.

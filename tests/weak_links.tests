@@ -1,5 +1,5 @@
-// A link that rests on a click or two can be out by a large factor. That mustn't spoil what the
-// rest of the log shows clearly.
+// A link that rests on a click or two can be out by a large factor. These tests say what that can
+// and can't do to the rest of the log.
 
 import relevance { ClickLog, Model, Options }
 import ../model/helpers { are_near, record_at, record_many }
@@ -35,6 +35,20 @@ test "one lucky click above two boots doesn't put the one with more clicks first
   record_at(edit log, "hats", "cap", position: 2, times: 1000, clicks: 100)
 
   expect ranked_boots(log, each(unsmoothed, Options {})).0 == ["suede", "red", "ad"]
+}
+
+test "on a small log, a weak link lets smoothing lose a clear lead, unless links need more clicks" {
+  var log = ClickLog()
+  record_many(edit log, "boots", 100, [("ad", 0), ("red", 40), ("suede", 20)])
+  record_many(edit log, "boots", 20, [("ad", 0), ("suede", 16), ("red", 2)])
+  record_at(edit log, "hats", "cap", position: 1, times: 1, clicks: 1)
+  record_at(edit log, "hats", "cap", position: 2, times: 100, clicks: 1)
+  expect ranked_boots(log, unsmoothed).0 == ["suede", "red", "ad"]
+  expect ranked_boots(log, Options {}).0 == ["red", "suede", "ad"]
+
+  rankings = Model.fit(log, Options { link_clicks: 2 }).rankings("boots")
+  expect rankings.map(ranking => ranking.items.map(entry => entry.item))
+    == [["ad"], ["suede", "red"]]
 }
 
 type Tenths = Int where 1 <= it <= 10
