@@ -70,14 +70,5 @@ proof fn chances_follow_scores(ranked: [Estimate]) {
 
   prove every at in 0..ranked.size {
     every above in 0..at { ranked[above].chance >= least_tie(ranked[at].chance) }
-  } by {
-    capping_keeps_order(ranked[above], ranked[at])
   }
-}
-
-proof fn capping_keeps_order(upper: Estimate, lower: Estimate) {
-  require upper.score >= least_tie(lower.score)
-  require upper.chance == min(F64(upper.score), 1.0), lower.chance == min(F64(lower.score), 1.0)
-
-  claim upper.chance >= least_tie(lower.chance)
 }
