@@ -1,28 +1,7 @@
 # Notes
 
 ## Open questions about the spec
-- **May smoothing hold back a lead that rests on a few looks?** Here, yes, and that falls short of
-  rule 5 read strictly. Let position 2 be examined a tenth as often as position 1, with an average
-  appeal of 0.2. In 50 lists, an item on top with 30 clicks (0.6 a look) outranks one below it with
-  4 (0.8 a look, on 5 looks), though it wouldn't if they had swapped places. In 100 lists it no
-  longer does. This favors the top item when both are above the average, and the lower one when both
-  are under it. `smoothing: 0` keeps the strict rule. But it lets one lucky click far down win, and
-  with simulated shoppers it left more truly better items below worse ones, so the default stays.
-  Should it be 0?
-- **Should one click be enough to link two positions?** Here, yes, since `link_clicks` is 1 by
-  default. Such a link can be out by 100 times. It then puts the whole curve on one side of it out by
-  that much, and can lift every item below it to a chance of 1. Those items also seem to have had few
-  looks, so smoothing can lose a clear lead between them: 0.8 to 0.4, on 120 lists. A higher default
-  would prevent that, but would leave more positions that can't be compared. Should it be higher?
-- **At which position is an item's chance measured?** Here, at the top of its group, which is shown
-  the most. The alternative is the most examined position, where the curve is 1. They're usually the
-  same, but one lucky click can make a rare position seem the most examined.
-- **When is an item "shared" by two positions?** Here, when it was *clicked* at both, for the same
-  query. Being shown at both isn't enough: an item that nobody clicks says nothing about how its
-  positions compare, and one click says nothing finite. So groups can be smaller than the chains of
-  shown items would allow, and never larger.
-- **Does a position that's clicked twice in one list count twice?** Here, once. The spec speaks of
-  "the positions clicked", and a showing is either clicked or not.
+None.
 
 ## Rules that must always hold
 1. Every impression and click that I record is counted exactly, and a list that's refused changes
@@ -38,13 +17,22 @@
    - With smoothing off, items are ranked by their own appeal, wherever they were shown.
    - Smoothing moves that toward the group's average, by `smoothing / (looks + smoothing)` of the
      way, and does nothing else. So items with equal looks keep their order, none crosses the
-     average, and only a lead that's smaller than those moves can be lost (see the first question).
+     average, and only a lead that's smaller than those moves can be lost.
    - With any smoothing, the same clicks from the same impressions are never worth more at a
      position that's examined more.
 6. An item that links a new position on below a group changes the other items' chances only through
    the average that smoothing uses, however lucky its clicks were.
+7. The safe list has exactly the items that I gave, and two of them change order only if the one that
+   goes ahead is clearly better than the other.
+8. Asking about two items the other way round names the same winner, or the same lack of one.
+9. An item with fewer than two clicks is never clearly better than another.
 
 ## Other rules
+- Smoothing is 5 by default, though it can hold back a lead that rests on a few looks (rule 5).
+- By default, one click at each of two positions, on one item for one query, links them. An item
+  that's only shown there makes no link.
+- An item's chance is measured at the top of its group, even if another position is examined more.
+- A position that's clicked twice in one list counts once.
 - Queries and items are matched by their exact text, with no trimming or case folding.
 - An item that appears twice in one list has two impressions. An empty list counts for nothing.
 - A group is named after its top position. Groups and rankings come from the top down.
@@ -55,3 +43,22 @@
 - Smoothing affects the items' scores and chances, and never the curve or the groups.
 - Links that contradict each other can leave many curves that fit equally well. The fit gives one.
 - A position that no list reached has no group, and isn't comparable even with itself.
+
+### Ranges, verdicts and the safe list
+- Caution is any number from 0 up, and 2 by default. It's chosen for each question.
+- Doubt is the standard error that the fitted curve implies, with clicks as Poisson counts and every
+  appeal free. For two positions it's that of the logarithm of the ratio of their examinations, and
+  for two items in a group, of their looks. It goes by the clicks that the curve expects, so within a
+  group, a clicked item also counts at positions where it was only shown.
+- Two comparable positions get the ratio of their examinations, and that divided and multiplied by
+  e^(caution × doubt). Others get no numbers. A figure too large to hold is the largest finite one,
+  and one too small is 0.
+- In a group where both were shown, even one of a single position, A leads B if a is above 0 and
+  `ln((a / A's looks) / (b / B's looks)) > caution × √(1/a + 1/b + doubt²)`. Here a is A's clicks
+  there less one, and b is B's plus one. Smoothing plays no part. So that rounding can't decide a
+  tie, the left side has to be ahead by more than a billionth.
+- Two items are unknown if either was never shown for the query, and not comparable if they share no
+  group. One is clearly better if it leads in some group and the other leads in none. Otherwise
+  they're too close to call, as a known item is against itself.
+- The safe list takes my items from the top down, and moves each up past the one just above it for as
+  long as it's clearly better than that one. Any list is accepted, for any query.
