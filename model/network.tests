@@ -1,0 +1,30 @@
+fn folded(position_count: Size, links: [(Size, Size, F64)]) -> Folded {
+  var network = Network(position_count)
+  for (a, b, strength) in links { network.link(a, b, strength) }
+  network.fold()
+}
+
+test "variances add along a chain" {
+  chain = folded(3, [(0, 1, 2.0), (2, 1, 4.0)])
+  expect chain.variance([1.0, -1.0]) == 0.5
+  expect chain.variance([0.0, -1.0, 1.0]) == 0.25
+  expect chain.variance([1.0, 0.0, -1.0]) == 0.75
+  expect chain.variance([0.5, 0.5, -1.0]) == 0.375
+}
+
+test "strengths add side by side, even by way of a position further down" {
+  expect folded(2, [(0, 1, 1.0), (1, 0, 3.0)]).variance([1.0, -1.0]) == 0.25
+  expect folded(3, [(0, 1, 1.0), (0, 2, 6.0), (1, 2, 6.0)]).variance([1.0, -1.0]) == 0.25
+}
+
+test "a weak link elsewhere doesn't blur a strong one" {
+  chain = folded(5, [(0, 1, 1e-200), (1, 2, 1e12), (2, 3, 1e12), (3, 4, 1e-200)])
+  expect (chain.variance([0.0, 0.3, -0.1, -0.2]) / 0.13e-12 - 1.0).abs() <= 1e-12
+}
+
+test "only positions that links connect have a finite variance" {
+  pairs = folded(4, [(0, 2, 2.0), (1, 3, 4.0)])
+  expect pairs.variance([0.0, 1.0, 0.0, -1.0]) == 0.25
+  expect pairs.variance([0.0, 0.0, 1.0, -1.0]) == F64.infinity()
+  expect pairs.variance([0.0, 0.0]) == 0.0
+}
