@@ -25,3 +25,6 @@ pub type CurvePoint = fitting.CurvePoint
 pub type Appeal = fitting.Appeal
 pub type Estimate = fitting.Estimate
 pub type Ranking = fitting.Ranking
+
+pub type Caution = fitting.Caution
+pub type Range = fitting.Range

@@ -14,6 +14,12 @@ pub fn ratio_of(hits: F64, tries: F64) -> Ratio {
   if tries > 0.0 and hits / tries < F64.max_value() { hits / tries } else { F64.max_value() }
 }
 
+// e to this power, or the largest finite number if that's too large to hold.
+pub fn ratio_from_log(logarithm: F64) -> Ratio {
+  ratio = logarithm.exp()
+  if 0.0 <= ratio < F64.max_value() { ratio } else { F64.max_value() }
+}
+
 // With more hits than tries, the best guess is that every try is a hit.
 pub fn chance_from(hits_per_try: Ratio) -> Chance { min(hits_per_try, 1.0) }
 
@@ -23,3 +29,6 @@ expect ratio_of(1.0, 0.0) == F64.max_value()
 expect chance_from(ratio_of(0.0, 0.0)) == 0.0
 expect chance_from(ratio_of(1.0, 4.0)) == 0.25
 expect chance_from(ratio_of(1.0, each(0.0, 0.2, 1.0))) == 1.0
+expect ratio_from_log(0.0) == 1.0
+expect ratio_from_log(each(710.0, F64.infinity())) == F64.max_value()
+expect ratio_from_log(each(-800.0, -F64.infinity())) == 0.0

@@ -8,10 +8,13 @@
 // The fit puts no prior or cap on the appeals. Either would make rarely shown items look more alike
 // than they are, and the curve would then take the credit for good items being shown first.
 
+part doubt
+
 import math { dot }
 import ./chance { Chance, Ratio }
 import ./click_log { ClickLog }
 import ./linear
+import ./network { Folded, Network }
 
 // The estimates were still moving after this many rounds.
 pub data NotSettled { max_rounds: Size }
@@ -53,13 +56,21 @@ pub data Exposure {
   of_top: Ratio,
 }
 
-// Returns each position's exposure, from the top down.
-pub fn estimate_curve(log: ClickLog, groups: [Size], max_rounds: Size) -> List<Exposure>
-    fails NotSettled {
-  claim if succeeds { result.size == groups.size }
+// The lists have an entry for each position, from the top down.
+pub data Curve { exposures: List<Exposure>, levels: List<F64>, doubts: Doubts }
 
-  levels = fit_levels(shared_items(log, groups), groups, max_rounds)
-  exposures(levels, groups) else fail NotSettled { max_rounds }
+pub fn estimate_curve(log: ClickLog, groups: [Size], max_rounds: Size) -> Curve fails NotSettled {
+  claim if succeeds {
+    result.exposures.size == groups.size and result.levels.size == groups.size
+  }
+
+  var items = shared_items(log, groups)
+  levels = fit_levels(edit items, groups, max_rounds)
+  Curve {
+    exposures: exposures(levels, groups) else fail NotSettled { max_rounds },
+    doubts: Doubts(items, levels),
+    levels,
+  }
 }
 
 // Returns none if a level has run off to infinity or isn't a number. No log is known to do that,
@@ -109,7 +120,7 @@ fn shared_items(log: ClickLog, groups: [Size]) -> List<SharedItem> {
 
 // A position's level is the logarithm of its examination, which can't underflow as a long chain of
 // ratios could. Each group's top position has a level of 0.
-fn fit_levels(take items: List<SharedItem>, groups: [Size], max_rounds: Size) -> List<F64> {
+fn fit_levels(edit items: List<SharedItem>, groups: [Size], max_rounds: Size) -> List<F64> {
   claim if succeeds { result.size == groups.size }
 
   var levels = List.filled(groups.size, 0.0), last_promise = F64.infinity()

@@ -3,7 +3,7 @@ import ./grouping { find_groups }
 import ./helpers { are_near, record_many }
 
 fn curve_of(log: ClickLog) -> List<F64> {
-  estimate_curve(log, find_groups(log, 1), 200).map(exposure => F64(exposure.of_peak))
+  estimate_curve(log, find_groups(log, 1), 200).exposures.map(exposure => F64(exposure.of_peak))
 }
 
 expect curve_of(ClickLog()).is_empty()
@@ -60,8 +60,8 @@ fn exact_item(curve: [F64], appeal: F64, rows: [(Size, F64)]) -> SharedItem {
 }
 
 // Fits positions that are all in one group, and returns their examination relative to the first.
-fn ratios(items: [SharedItem], position_count: Size) -> List<F64> {
-  levels = fit_levels(items, List.filled(position_count, Size(1)), 200)
+fn ratios(take items: List<SharedItem>, position_count: Size) -> List<F64> {
+  levels = fit_levels(edit items, List.filled(position_count, Size(1)), 200)
   levels.map(level => (level - levels[0]).exp())
 }
 

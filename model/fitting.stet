@@ -3,11 +3,11 @@
 // This has a release prove each index and each Chance here, and in the parts.
 must only panic explicitly
 
-part ordering, ranking, lemmas/estimates
+part comparing, ordering, ranking, lemmas/estimates
 
-import ./chance { Chance, Ratio, chance_from, ratio_of }
+import ./chance { Chance, Ratio, chance_from, ratio_from_log, ratio_of }
 import ./click_log { ClickLog, Counts, Placements, total, total_is_exact, were_all_shown }
-import ./curve { Exposure, NotSettled, estimate_curve }
+import ./curve { Curve, Doubts, Exposure, NotSettled, estimate_curve }
 import ./grouping {
   LinkClicks, are_named_by_top, find_groups, joins_only_by_chains, keeps_links_together,
 }
@@ -28,10 +28,15 @@ pub type Model {
   // These have an entry for each position, from the top down.
   group_tops: List<Size>,
   exposures: List<Exposure>,
+  // The logarithms of the examinations, which hold even where an exposure is out of a float's
+  // range.
+  levels: List<F64>,
   // Keyed by each group's top position.
   summaries: Map<Size, GroupSummary>,
+  doubts: Doubts,
 }
   claim @group_tops.size == @log.positions.size and @exposures.size == @log.positions.size
+  claim @levels.size == @log.positions.size
   claim are_summarized(@group_tops, @summaries)
   claim are_named_by_top(@group_tops)
   claim keeps_links_together(@log, @options.link_clicks, @group_tops)
@@ -59,9 +64,9 @@ pub fn Model.fit(take log: ClickLog, options: Options = Options {}) -> Model fai
   claim if succeeds { identical(result.log, old log) and result.options == options }
 
   group_tops = find_groups(log, options.link_clicks)
-  exposures = estimate_curve(log, group_tops, options.max_rounds)
+  Curve { exposures, levels, doubts } = estimate_curve(log, group_tops, options.max_rounds)
   summaries = summarize(log.positions, group_tops, exposures)
-  Model { log, options, group_tops, exposures, summaries }
+  Model { log, options, group_tops, exposures, levels, summaries, doubts }
 }
 
 fn summarize(

@@ -1,0 +1,39 @@
+// How sure a model is about two positions.
+
+part of fitting
+
+// How many standard errors to allow for luck.
+pub type Caution = F64 where it >= 0.0
+
+const default_caution: Caution = 2.0
+
+pub data Range { ratio: Ratio, low: Ratio, high: Ratio }
+
+// How many times as often the first position is examined as the second, or none if they aren't
+// comparable.
+pub fn Model.compare_positions(
+  self,
+  first: Int,
+  second: Int,
+  caution: Caution = default_caution,
+) -> Range? {
+  claim (result is not none) == @are_comparable(first, second)
+
+  if not @are_comparable(first, second) { return none }
+  var weights = List.filled(max(first, second), 0.0)
+  weights[first - 1] += 1.0
+  weights[second - 1] -= 1.0
+
+  lead = @levels[first - 1] - @levels[second - 1]
+  margin = margin_for(caution, @doubts.variance(weights))
+  Range {
+    ratio: ratio_from_log(lead),
+    low: ratio_from_log(lead - margin),
+    high: ratio_from_log(lead + margin),
+  }
+}
+
+// Either can be infinite, and 0 times that wouldn't be a number.
+fn margin_for(caution: Caution, variance: F64) -> F64 {
+  if caution == 0.0 or variance == 0.0 { 0.0 } else { caution * variance.sqrt() }
+}
