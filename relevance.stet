@@ -28,3 +28,4 @@ pub type Ranking = fitting.Ranking
 
 pub type Caution = fitting.Caution
 pub type Range = fitting.Range
+pub type Verdict = fitting.Verdict

@@ -20,10 +20,7 @@ pub fn Model.compare_positions(
   claim (result is not none) == @are_comparable(first, second)
 
   if not @are_comparable(first, second) { return none }
-  var weights = List.filled(max(first, second), 0.0)
-  weights[first - 1] += 1.0
-  weights[second - 1] -= 1.0
-
+  weights = contrast([Share { position: first }], [Share { position: second }])
   lead = @levels[first - 1] - @levels[second - 1]
   margin = margin_for(caution, @doubts.variance(weights))
   Range {

@@ -27,6 +27,25 @@ fn SharedItem.add_links(self, edit network: Network) {
   }
 }
 
+// How much of an item's looks it had at one position.
+pub data Share { position: Int, fraction: F64 = 1.0 }
+
+// How far the logarithm of the ratio of two items' looks moves with each position's level.
+pub fn contrast(first: [Share], second: [Share]) -> List<F64> {
+  var weights = List<F64>()
+  for share in first {
+    weights.grow_to(share.position, 0.0)
+    weights[share.position - 1] += share.fraction
+  }
+
+  for share in second {
+    weights.grow_to(share.position, 0.0)
+    weights[share.position - 1] -= share.fraction
+  }
+
+  weights
+}
+
 // The square of the doubt in a weighted sum of one group's levels. The weights go from position 1
 // down, as far as they need to, and add up to 0.
 pub fn Doubts.variance(self, weights: [F64]) -> F64 { @folded.variance(weights) }

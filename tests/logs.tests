@@ -27,6 +27,23 @@ pub fn fixed_order_log() -> ClickLog {
   log
 }
 
+pub fn single_position_log() -> ClickLog {
+  var log = ClickLog()
+  for (item, clicks, times) in [("x", 30, 100), ("y", 10, 100), ("z", 1, 1), ("w", 0, 1000)] {
+    record_at(edit log, "q", item, position: 1, times, clicks)
+  }
+
+  log
+}
+
+// Nothing links the two positions. a leads at the first, and b at the second.
+pub fn split_log() -> ClickLog {
+  var log = ClickLog()
+  record_many(edit log, "q", 100, [("a", 50), ("b", 50)])
+  record_many(edit log, "q", 100, [("b", 0), ("a", 0)])
+  log
+}
+
 // Each of 330 positions is examined a tenth as often as the one above, which no float can span.
 pub fn steep_log() -> ClickLog {
   var log = ClickLog()
