@@ -1,0 +1,47 @@
+import relevance { ClickLog, Model }
+import ./logs { boots_log, fixed_order_log, single_position_log, split_log, weak_link_log }
+
+test "a lead on few clicks changes nothing, unless there's less caution" {
+  model = Model.fit(boots_log(1))
+  expect model.safe_list("boots", ["red", "blue"]) == ["red", "blue"]
+  expect model.safe_list("boots", ["red", "blue"], caution: 1.0) == ["blue", "red"]
+}
+
+test "a clearly better item moves up, however often it's given" {
+  model = Model.fit(boots_log(10))
+  expect model.safe_list("boots", ["red", "blue"]) == ["blue", "red"]
+  expect model.safe_list("boots", ["red", "blue", "red", "blue"]) == ["blue", "blue", "red", "red"]
+}
+
+test "nothing passes an unknown item" {
+  model = Model.fit(boots_log(10))
+  expect model.safe_list("boots", ["green", "red", "blue"]) == ["green", "blue", "red"]
+  expect model.safe_list("boots", ["red", "green", "blue"]) == ["red", "green", "blue"]
+}
+
+test "any list is accepted, for any query" {
+  model = Model.fit(each(boots_log(10), ClickLog()))
+  expect model.safe_list("boots", []).is_empty()
+  expect model.safe_list("hats", ["red", "blue"]) == ["red", "blue"]
+}
+
+test "a weak link elsewhere doesn't hold an item back" {
+  expect Model.fit(weak_link_log()).safe_list("boots", ["ad", "red", "suede"])
+    == ["suede", "red", "ad"]
+}
+
+test "a list that was never reordered comes back as it was" {
+  expect Model.fit(fixed_order_log()).safe_list("q", ["a", "b"], each(0.0, 2.0)) == ["a", "b"]
+}
+
+test "an item stops at the first that it isn't clearly better than" {
+  model = Model.fit(single_position_log())
+  expect model.safe_list("q", ["w", "y", "x"]) == ["x", "y", "w"]
+  expect model.safe_list("q", ["y", "z", "x"]) == ["y", "z", "x"]
+}
+
+test "items that each lead in a group stay in either order" {
+  model = Model.fit(split_log())
+  expect model.safe_list("q", ["a", "b"]) == ["a", "b"]
+  expect model.safe_list("q", ["b", "a"]) == ["b", "a"]
+}
