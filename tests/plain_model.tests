@@ -1,6 +1,7 @@
 // Compares the package with a slow version that works straight from a list of showings.
 
-import relevance { ClickLog, Counts, Model, Options }
+import math { dot }
+import relevance { ClickLog, Counts, Model, Options, Verdict }
 
 type Query = boots | hats
 type Item = a | b | c | d
@@ -211,6 +212,137 @@ test "any options give chances between zero and one" (
   for query in Query.all {
     for ranking in model.rankings(query.name) {
       expect ranking.items.all(estimate => 0.0 <= estimate.chance <= 1.0)
+    }
+  }
+}
+
+// Gaussian elimination, on rows that each end with their equation's right-hand side.
+fn plain_solve(take rows: List<List<F64>>) -> List<F64> {
+  for at in 0..rows.size {
+    pivot = rows[at].map(entry => entry / rows[at][at])
+    rows =
+      rows.map(row => List.filled_by(row.size, column => row[column] - row[at] * pivot[column]))
+    rows[at] = pivot
+  }
+
+  rows.map(row => row[rows.size])
+}
+
+// The textbook variance of a function of the curve, from the Fisher information of a Poisson
+// regression. Its unknowns are the logarithms of each examination but the first, and of each
+// clicked item's appeal. `slope` is how far the function moves with a position's logarithm.
+fn PlainGroup.variance(self, slope: fn(Int) -> F64) -> F64 {
+  free = @positions[1..]
+  items = @showings
+    .group_by(showing => (showing.query, showing.item))
+    .values()
+    .filter(rows => counts_of(rows).clicks > 0)
+  slopes = free.map(position => slope(position)) + List.filled(items.size, 0.0)
+
+  var information = slopes.map(entry => List.filled(slopes.size, 0.0) + [entry])
+  for number, rows in items {
+    for row in rows {
+      expected = @clicks_per_look(rows) * @looks([row])
+      var unknowns: List<Int> = [free.size + number]
+      if free.find(row.position) is some(at) { unknowns.push(at) }
+      for a in unknowns {
+        for b in unknowns { information[a][b] += expected }
+      }
+    }
+  }
+
+  dot(slopes, plain_solve(information))
+}
+
+fn PlainGroup.rows(self, query: Query, item: Item) -> List<Showing> {
+  @showings.filter(showing => showing.query == query and showing.item == item)
+}
+
+fn PlainGroup.leads(self, first: [Showing], second: [Showing], caution: F64) -> Bool {
+  a = F64(counts_of(first).clicks - 1)
+  b = F64(counts_of(second).clicks + 1)
+  if a <= 0.0 { return false }
+  variance = @variance(position => {
+    @looks(first.filter(row => row.position == position)) / @looks(first)
+      - @looks(second.filter(row => row.position == position)) / @looks(second)
+  })
+
+  ((a / @looks(first)) / (b / @looks(second))).ln()
+    > caution * (1.0 / a + 1.0 / b + variance).sqrt() + 1e-9
+}
+
+fn plain_verdict(groups: [PlainGroup], query: Query, a: Item, b: Item, caution: F64) -> Verdict {
+  if [a, b].any(item => groups.all(group => group.rows(query, item).is_empty())) { return :unknown }
+  shared = groups.filter(group => [a, b].all(item => not group.rows(query, item).is_empty()))
+  if shared.is_empty() { return :not_comparable }
+  a_leads = shared.any(group => group.leads(group.rows(query, a), group.rows(query, b), caution))
+  b_leads = shared.any(group => group.leads(group.rows(query, b), group.rows(query, a), caution))
+  if a_leads == b_leads {
+    :too_close
+  } else {
+    :clearly_better(if a_leads { a.name } else { b.name })
+  }
+}
+
+fn plain_safe_list(groups: [PlainGroup], query: Query, items: [Item], caution: F64) -> List<Text> {
+  var list = copy items
+  for start in 0..list.size {
+    for at in reverse 1..start + 1 {
+      verdict = plain_verdict(groups, query, list[at], list[at - 1], caution)
+      if verdict != :clearly_better(list[at].name) { break }
+      list.swap(at - 1, at)
+    }
+  }
+
+  list.map(item => item.name)
+}
+
+test "the ranges match the plain version" (lists: Lists, link_clicks: FewClicks) {
+  model = Model.fit(log_of(lists), Options { link_clicks })
+  groups = plain_groups(lists, link_clicks)
+  for first in 0..=6 {
+    for second in 0..=6 {
+      range = model.compare_positions(first, second)
+      group = groups.first_where(
+        found => found.positions.has(first) and found.positions.has(second)
+      ) else {
+        expect range is none
+        continue
+      }
+
+      ratio = group.curve[first] / group.curve[second]
+      doubt =
+        group.variance(position => F64(Int(position == first) - Int(position == second))).sqrt()
+      found = range else panic("the positions are comparable")
+      expect (found.ratio / ratio - 1.0).abs() <= 1e-6
+      expect (found.low / (ratio / (2.0 * doubt).exp()) - 1.0).abs() <= 1e-6
+      expect (found.high / (ratio * (2.0 * doubt).exp()) - 1.0).abs() <= 1e-6
+    }
+  }
+}
+
+type Served = List<Item> where it.size <= 6
+
+// These logs are small, so it takes little caution for some leads to be clear and others not.
+test "the verdicts and safe lists match the plain version" (
+  lists: Lists,
+  link_clicks: FewClicks,
+  smoothing: Size,
+  items: Served,
+) {
+  model = Model.fit(log_of(lists), Options { link_clicks, smoothing })
+  groups = plain_groups(lists, link_clicks)
+  for caution in [0.0, 0.25, 0.5, 1.0, 2.0] {
+    for query in Query.all {
+      for a in Item.all {
+        for b in Item.all {
+          expect model.compare_items(query.name, a.name, b.name, caution)
+            == plain_verdict(groups, query, a, b, caution)
+        }
+      }
+
+      expect model.safe_list(query.name, items.map(item => item.name), caution)
+        == plain_safe_list(groups, query, items, caution)
     }
   }
 }
