@@ -11,7 +11,7 @@
 part doubt
 
 import math { dot }
-import ./chance { Chance, Ratio }
+import ./chance { Chance, Ratio, ratio_of }
 import ./click_log { ClickLog }
 import ./linear
 import ./network { Folded, Network }
@@ -66,9 +66,10 @@ pub fn estimate_curve(log: ClickLog, groups: [Size], max_rounds: Size) -> Curve 
 
   var items = shared_items(log, groups)
   levels = fit_levels(edit items, groups, max_rounds)
+  max_span = affordable_span(items, groups.size)
   Curve {
     exposures: exposures(levels, groups) else fail NotSettled { max_rounds },
-    doubts: Doubts(items, levels),
+    doubts: Doubts(items, levels, groups, max_span),
     levels,
   }
 }
@@ -164,28 +165,37 @@ fn SharedItem.fit_appeal(edit self, levels: [F64]) {
 // What an item's other cells gain, its first cell loses. Working the first out from the others
 // keeps its rounding errors from swamping a few swaps.
 fn curve_step(items: [SharedItem], groups: [Size]) -> Step {
-  var surplus = List.filled(groups.size, 0.0), weights = List.filled(groups.size, 0.0)
+  var surplus = List.filled(groups.size, 0.0)
   for item in items {
     first = item.cells[0].index
     for cell in item.cells[1..] {
       surplus[cell.index] += cell.clicks - cell.expected
       surplus[first] -= cell.clicks - cell.expected
+    }
+  }
+
+  linear.Solution { values, is_complete } =
+    linear.solve(surplus, solver_scales(items, groups), step => clicks_gained(items, step))
+  promise = dot(surplus, values)
+  Step { values, is_complete, promise }
+}
+
+fn solver_scales(items: [SharedItem], groups: [Size]) -> List<F64> {
+  var weights = List.filled(groups.size, 0.0)
+  for item in items {
+    first = item.cells[0].index
+    for cell in item.cells[1..] {
       weights[cell.index] += cell.expected
       weights[first] += cell.expected
     }
   }
 
   // Only the ratios within a group are determined, so its top position stays where it is.
-  scales = List.filled_by(groups.size, index => if groups[index] == index + 1 {
+  List.filled_by(groups.size, index => if groups[index] == index + 1 {
     0.0
   } else {
     1.0 / weights[index]
   })
-
-  linear.Solution { values, is_complete } =
-    linear.solve(surplus, scales, step => clicks_gained(items, step))
-  promise = dot(surplus, values)
-  Step { values, is_complete, promise }
 }
 
 // How each position's expected clicks would change with a small step in the levels, if each item's

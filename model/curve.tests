@@ -184,9 +184,8 @@ test "a chain of a hundred links with counts of up to a billion settles" {
 
 // Each link says that the next position is examined less, and the last comes round to the first.
 // The weakest links take the strain, and the levels between two of those are barely determined.
-test "a ring of links that contradict each other settles" (seed: u32) {
-  var rng = random.new(seed), items = List<SharedItem>()
-  position_count = 4 + rng.below(40)
+fn contradictory_ring(edit rng: random.Rng, position_count: Size) -> List<SharedItem> {
+  var items = List<SharedItem>()
   steepest = (10.0).pow(3.0 * rng.float())
   busiest = (10.0).pow(6.0 * rng.float())
   weakest = (busiest.pow(rng.float()) / 2.0).ceil()
@@ -200,7 +199,13 @@ test "a ring of links that contradict each other settles" (seed: u32) {
     ]))
   }
 
-  expect_settles(items, position_count)
+  items
+}
+
+test "a ring of links that contradict each other settles" (seed: u32) {
+  var rng = random.new(seed)
+  position_count = 4 + rng.below(40)
+  expect_settles(contradictory_ring(edit rng, position_count), position_count)
 }
 
 test "levels that aren't numbers give no curve, and no panic" {
@@ -209,3 +214,56 @@ test "levels that aren't numbers give no curve, and no panic" {
 
 expect "{NotSettled { max_rounds: 3 }}"
   == "the position curve hadn't settled when max_rounds (3) ran out"
+
+// Whichever items are kept out of the network, the variances have to be those of the whole of it.
+fn expect_same_variances(edit rng: random.Rng, take items: List<SharedItem>, position_count: Size) {
+  groups = List.filled(position_count, Size(1))
+  levels = fit_levels(edit items, groups, 200)
+  all = Doubts(items, levels, groups, max_span: F64(position_count))
+  split = Doubts(items, levels, groups, max_span: F64(rng.below(position_count)))
+  for _ in 0..10 {
+    reach = 1 + rng.below(position_count)
+    weights = contrast([Share { position: 1 + rng.below(reach) }], List.filled_by(2, _ => Share {
+      position: 1 + rng.below(reach),
+      fraction: 0.5,
+    }))
+
+    exact = all.variance(weights)
+
+    // The solver's rounding grows with the doubt, which in a ring can be in the billions.
+    expect (split.variance(weights) - exact).abs() <= (1e-9 + 1e-11 * exact.sqrt()) * exact
+    expect split.variance_limit(weights) >= exact * (1.0 - 1e-9)
+  }
+}
+
+test "wide items count toward the doubt as others do, with wild counts" (seed: u32) {
+  var rng = random.new(seed), items = List<SharedItem>()
+  position_count = 2 + rng.below(30)
+  for index in 1..position_count {
+    items.push(item_of([
+      wild_cell(edit rng, rng.below(index), 1.0),
+      wild_cell(edit rng, index, 1.0),
+    ]))
+  }
+
+  for _ in 0..rng.below(6) {
+    items.push(wild_item(edit rng, position_count, position_count))
+  }
+
+  expect_same_variances(edit rng, items, position_count)
+}
+
+fn expect_same_ring_variances(seed: u32) {
+  var rng = random.new(seed)
+  position_count = 4 + rng.below(40)
+  items = contradictory_ring(edit rng, position_count)
+  expect_same_variances(edit rng, items, position_count)
+}
+
+test "a wide item that closes a contradictory ring counts too" (seed: u32) {
+  expect_same_ring_variances(seed)
+}
+
+test "the solver doesn't stop short of a ring's weakest link" {
+  expect_same_ring_variances(753_287_020)
+}

@@ -6,16 +6,50 @@
 
 part of curve
 
-pub type Doubts { folded: Folded }
+// An item adds links by the square of its number of cells, so this keeps them to a few dozen a
+// cell.
+const most_cells = 128
 
-fn Doubts.new(take items: List<SharedItem>, levels: [F64]) -> Doubts {
-  var network = Network(levels.size)
+pub type Doubts { folded: Folded, whole: Whole? }
+
+// All the links, for a log with items that are too wide to put in the network without slowing the
+// fit. Those are allowed for when a question comes.
+type Whole { network: Network, wide_items: List<SharedItem>, scales: List<F64> }
+
+fn Doubts.new(
+  take items: List<SharedItem>,
+  levels: [F64],
+  groups: [Size],
+  max_span: F64,
+) -> Doubts {
+  var network = Network(levels.size), has_wide_items = false
   for edit item in items {
     item.fit_appeal(levels)
-    item.add_links(edit network)
+    if item.is_wide(max_span) { has_wide_items = true } else { item.add_links(edit network) }
   }
 
-  Doubts { folded: network.fold() }
+  if not has_wide_items { return Doubts { folded: network.fold(), whole: none } }
+  scales = solver_scales(items, groups)
+  items.retain(item => item.is_wide(max_span))
+  whole = Whole { network: copy network, wide_items: items, scales }
+  Doubts { folded: network.fold(), whole }
+}
+
+// Folding takes up to half the square of the longest link's span in steps, for each position. This
+// allows it some 16 steps for each cell, or else what a list of 25 needs.
+fn affordable_span(items: [SharedItem], position_count: Size) -> F64 {
+  cell_count = items.sum(item => item.cells.size)
+  max(ratio_of(32.0 * F64(cell_count), F64(position_count)).sqrt(), 24.0)
+}
+
+fn SharedItem.is_wide(self, max_span: F64) -> Bool {
+  var top = Int(@cells[0].index), bottom = top
+  for cell in @cells {
+    top = min(top, cell.index)
+    bottom = max(bottom, cell.index)
+  }
+
+  F64(bottom - top) > max_span or @cells.size > most_cells
 }
 
 fn SharedItem.add_links(self, edit network: Network) {
@@ -48,4 +82,30 @@ pub fn contrast(first: [Share], second: [Share]) -> List<F64> {
 
 // The square of the doubt in a weighted sum of one group's levels. The weights go from position 1
 // down, as far as they need to, and add up to 0.
-pub fn Doubts.variance(self, weights: [F64]) -> F64 { @folded.variance(weights) }
+pub fn Doubts.variance(self, weights: [F64]) -> F64 {
+  // If the solver ran out of steps, its answer would be too sure.
+  @whole?.variance(weights) else @variance_limit(weights)
+}
+
+// It's quick, and never less than the variance, since leaving links out can only add doubt.
+pub fn Doubts.variance_limit(self, weights: [F64]) -> F64 { @folded.variance(weights) }
+
+fn Whole.variance(self, weights: [F64]) -> F64? {
+  dot(weights, (try @solve(weights))[..weights.size])
+}
+
+// The change in levels that would give each position this many more clicks.
+fn Whole.solve(self, take clicks: List<F64>) -> List<F64>? {
+  clicks.grow_to(@scales.size, 0.0)
+
+  // Unlike a fit, this has no later round to find a very weak link that the solver stopped short
+  // of.
+  solution = linear.solve(clicks, @scales, step => @clicks_gained(step), reduction: 1e-26)
+  if solution.is_complete { solution.values } else { none }
+}
+
+fn Whole.clicks_gained(self, step: [F64]) -> List<F64> {
+  var gains = clicks_gained(@wide_items, step)
+  @network.add_gains(step, edit gains)
+  gains
+}

@@ -3,15 +3,18 @@
 
 import math { dot }
 
-// The solver stops when it has cut the squared error by this factor.
-const reduction = 1e-14
-
 // If the solver ran out of steps, the values are just the best that it had reached.
 pub data Solution { values: List<F64>, is_complete: Bool }
 
 // Finds the values for which `multiply(values)` is `target`. Each scale should be roughly one over
-// the matrix's diagonal entry. A scale of 0 holds that value at 0, and drops its equation.
-pub fn solve(target: [F64], scales: [F64], multiply: fn([F64]) -> List<F64>) -> Solution {
+// the matrix's diagonal entry. A scale of 0 holds that value at 0, and drops its equation. The
+// solver stops when it has cut the squared error by a factor of `reduction`.
+pub fn solve(
+  target: [F64],
+  scales: [F64],
+  multiply: fn([F64]) -> List<F64>,
+  reduction: F64 = 1e-14,
+) -> Solution {
   require scales.size == target.size
 
   var values = List.filled(target.size, 0.0), residual = copy target

@@ -20,6 +20,17 @@ pub fn Network.link(edit self, a: Size, b: Size, strength: F64) {
   row[distance - 1] += strength
 }
 
+// With a small step in the levels, each link moves clicks toward the end that rose more.
+pub fn Network.add_gains(self, step: [F64], edit gains: List<F64>) {
+  for index, row in @rows {
+    for at, strength in row {
+      gain = strength * (step[index] - step[index - 1 - at])
+      gains[index] += gain
+      gains[index - 1 - at] -= gain
+    }
+  }
+}
+
 // Each position's links as they are once all the positions below it have been taken out.
 pub type Folded { rows: List<List<F64>>, totals: List<F64> }
 

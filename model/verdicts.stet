@@ -46,9 +46,11 @@ fn Model.leads(self, a: Standing, b: Standing, caution: Caution) -> Bool {
   lead = (fewer / more).ln() + (b.log_looks - a.log_looks) - least_lead
   luck = 1.0 / fewer + 1.0 / more
 
-  // Doubt only widens the margin, and most pairs are too close without it.
-  lead > margin_for(caution, luck)
-    and lead > margin_for(caution, luck + @doubts.variance(contrast(a.shares, b.shares)))
+  // The exact doubt can be slow to find, and seldom decides, so its limits are tried first.
+  if not (lead > margin_for(caution, luck)) { return false }
+  weights = contrast(a.shares, b.shares)
+  lead > margin_for(caution, luck + @doubts.variance_limit(weights))
+    or lead > margin_for(caution, luck + @doubts.variance(weights))
 }
 
 fn Model.standings(self, query: Str, item: Str) -> Standings {

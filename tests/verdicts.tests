@@ -84,3 +84,14 @@ test "items can be compared where their looks are too few for a float" {
   record_at(edit log, "q", "y", position: 330, times: 100, clicks: 10)
   expect_clear_up_to(Model.fit(log), "q", "x", "y", 2.0 * 0.9694 / 0.7082)
 }
+
+test "a link between distant positions counts like any other" {
+  far = each(2, 25, 26, 300)
+  var log = ClickLog()
+  record_at(edit log, "link", "a", position: 1, times: 100, clicks: 40)
+  record_at(edit log, "link", "a", far, times: 100, clicks: 10)
+  record_at(edit log, "q", "x", far, times: 100, clicks: 31)
+  record_at(edit log, "q", "y", position: 1, times: 100, clicks: 19)
+  limit = (6.0).ln() / (1.0 / 30.0 + 1.0 / 20.0 + 1.0 / 40.0 + 1.0 / 10.0).sqrt()
+  expect_clear_up_to(Model.fit(log), "q", "x", "y", limit)
+}
