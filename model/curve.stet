@@ -67,11 +67,9 @@ pub fn estimate_curve(log: ClickLog, groups: [Size], max_rounds: Size) -> Curve 
   var items = shared_items(log, groups)
   levels = fit_levels(edit items, groups, max_rounds)
   max_span = affordable_span(items, groups.size)
-  Curve {
-    exposures: exposures(levels, groups) else fail NotSettled { max_rounds },
-    doubts: Doubts(items, levels, groups, max_span),
-    levels,
-  }
+  var doubts = Doubts(items, levels, groups, max_span)
+  doubts.prepare_for(log.queries.size, groups)
+  Curve { exposures: exposures(levels, groups) else fail NotSettled { max_rounds }, doubts, levels }
 }
 
 // Returns none if a level has run off to infinity or isn't a number. No log is known to do that,

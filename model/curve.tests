@@ -230,9 +230,13 @@ fn expect_same_variances(edit rng: random.Rng, take items: List<SharedItem>, pos
 
     exact = all.variance(weights)
 
-    // The solver's rounding grows with the doubt, which in a ring can be in the billions.
-    expect (split.variance(weights) - exact).abs() <= (1e-9 + 1e-11 * exact.sqrt()) * exact
-    expect split.variance_limit(weights) >= exact * (1.0 - 1e-9)
+    limit = split.variance_limit(weights)
+    expect limit >= exact * (1.0 - 1e-9)
+
+    // The solver's rounding grows with the doubt. Past a trillion it can't finish, and errs high.
+    found = split.variance(weights)
+    expect (found - exact).abs() <= (1e-9 + 1e-11 * exact.sqrt()) * exact
+      or (exact > 1e24 and found == limit)
   }
 }
 
@@ -266,4 +270,35 @@ test "a wide item that closes a contradictory ring counts too" (seed: u32) {
 
 test "the solver doesn't stop short of a ring's weakest link" {
   expect_same_ring_variances(753_287_020)
+}
+
+test "a doubt that's too large for the solver isn't understated" {
+  expect_same_ring_variances(4_197_842_860)
+}
+
+test "the top positions have the same doubts if they're prepared for many queries" (seed: u32) {
+  var rng = random.new(seed), items = List<SharedItem>()
+
+  // The odd positions are one group, and the even ones another.
+  groups = List.filled_by(4 + rng.below(20), index => Size(1 + index % 2))
+  for index in 2..groups.size {
+    above = index - 2 * (1 + rng.below(index / 2))
+    items.push(item_of([
+      wild_cell(edit rng, above, 1.0, digits: 6.0),
+      wild_cell(edit rng, index, 1.0, digits: 6.0),
+    ]))
+  }
+
+  levels = fit_levels(edit items, groups, 200)
+  all = Doubts(items, levels, groups, max_span: F64(groups.size))
+  var prepared = Doubts(items, levels, groups, max_span: 0.0)
+  prepared.prepare_for(100_000, groups)
+  expect prepared.whole is some(whole) and whole.top.size == min(groups.size, page_size)
+  for first in 1..=groups.size {
+    for second in first..=groups.size by 2 {
+      weights = contrast([Share { position: first }], [Share { position: second }])
+      expect (prepared.variance(weights) - all.variance(weights)).abs()
+        <= 1e-6 * all.variance(weights)
+    }
+  }
 }

@@ -6,15 +6,23 @@
 
 part of curve
 
-// An item adds links by the square of its number of cells, so this keeps them to a few dozen a
-// cell.
-const most_cells = 128
+// An item adds links by the square of its number of cells, so one with more than this is wide.
+const most_cells = 256
+
+// Most lists that are served have about this many items.
+const page_size = 10
 
 pub type Doubts { folded: Folded, whole: Whole? }
 
 // All the links, for a log with items that are too wide to put in the network without slowing the
 // fit. Those are allowed for when a question comes.
-type Whole { network: Network, wide_items: List<SharedItem>, scales: List<F64> }
+type Whole {
+  network: Network,
+  wide_items: List<SharedItem>,
+  scales: List<F64>,
+  // The covariances of the top few levels, if they were worked out in advance.
+  top: List<List<F64>> = [],
+}
 
 fn Doubts.new(
   take items: List<SharedItem>,
@@ -36,10 +44,10 @@ fn Doubts.new(
 }
 
 // Folding takes up to half the square of the longest link's span in steps, for each position. This
-// allows it some 16 steps for each cell, or else what a list of 25 needs.
+// allows it some 128 steps for each cell, or else what a list of 25 needs.
 fn affordable_span(items: [SharedItem], position_count: Size) -> F64 {
   cell_count = items.sum(item => item.cells.size)
-  max(ratio_of(32.0 * F64(cell_count), F64(position_count)).sqrt(), 24.0)
+  max(ratio_of(256.0 * F64(cell_count), F64(position_count)).sqrt(), 24.0)
 }
 
 fn SharedItem.is_wide(self, max_span: F64) -> Bool {
@@ -59,6 +67,30 @@ fn SharedItem.add_links(self, edit network: Network) {
       network.link(cell.index, other.index, share * other.expected)
     }
   }
+}
+
+// `variance_limit` settles nearly every verdict, unless it's mainly wide items that link the top
+// positions. Then about `query_count × limit` verdicts would each need the solver. If that's a lot,
+// it's run now instead, once for each position.
+fn Doubts.prepare_for(edit self, query_count: Size, groups: [Size]) {
+  top = groups.first_items(page_size)
+  limits = List.filled_by(top.size, index => {
+    @variance_limit(contrast([Share { position: index + 1 }], [Share { position: top[index] }]))
+  })
+
+  if limits.any(limit => F64(query_count) * min(limit, 1.0) >= 1000.0)
+      and edit @whole is some(whole) {
+    whole.top = whole.covariances(top.size) else []
+  }
+}
+
+fn Whole.covariances(self, size: Size) -> List<List<F64>>? {
+  var rows = List<List<F64>>()
+  for index in 0..size {
+    rows.push(copy (try @solve(List.filled(index, 0.0) + [1.0]))[..size])
+  }
+
+  rows
 }
 
 // How much of an item's looks it had at one position.
@@ -91,15 +123,21 @@ pub fn Doubts.variance(self, weights: [F64]) -> F64 {
 pub fn Doubts.variance_limit(self, weights: [F64]) -> F64 { @folded.variance(weights) }
 
 fn Whole.variance(self, weights: [F64]) -> F64? {
-  dot(weights, (try @solve(weights))[..weights.size])
+  changes = if weights.size <= @top.size {
+    @top.map(row => dot(weights, row[..weights.size]))
+  } else {
+    try @solve(weights)
+  }
+
+  // Rounding can leave a variance of 0 just under it.
+  max(dot(weights, changes[..weights.size]), 0.0)
 }
 
 // The change in levels that would give each position this many more clicks.
 fn Whole.solve(self, take clicks: List<F64>) -> List<F64>? {
   clicks.grow_to(@scales.size, 0.0)
 
-  // Unlike a fit, this has no later round to find a very weak link that the solver stopped short
-  // of.
+  // Unlike a fit, this has no later round to find a very weak link that the solver missed.
   solution = linear.solve(clicks, @scales, step => @clicks_gained(step), reduction: 1e-26)
   if solution.is_complete { solution.values } else { none }
 }
