@@ -1,0 +1,80 @@
+// Makes a safe list of ten for each of 100,000 queries, in logs that also have very long lists.
+// Inverting the curve's whole matrix, or solving it again for each verdict, would take hours here.
+
+import random
+import relevance { ClickLog, Model }
+
+const query_count = 100_000
+const page_size = 10
+const long_size = 10_000
+
+fn check(holds: Bool, rule: Str) {
+  if not holds { panic("broken: {rule}") }
+}
+
+fn names(order: [Int]) -> List<Text> { order.map(item => "{item}") }
+
+fn record_search(
+  edit log: ClickLog,
+  edit rng: random.Rng,
+  query: Str,
+  order: [Int],
+  appeals: [F64],
+) {
+  var clicked = List<Int>()
+  for at, item in order {
+    examination = 0.5 + 0.5 / F64(at + 1)
+    if rng.chance(examination * appeals[item]) { clicked.push(at + 1) }
+  }
+
+  log.record(query, names(order), clicked)
+}
+
+// `swap_chance` is how often a short list has two items swapped. At 0, only the long lists link.
+fn serve_all(swap_chance: F64) {
+  var log = ClickLog(), rng = random.new(1)
+  today = List.filled_by(page_size, item => Int(item))
+  appeals = List.filled_by(query_count, _ => List.filled_by(page_size, _ => rng.float()))
+  for query in 0..query_count {
+    for _ in 0..1 + query % 40 {
+      var order = copy today
+      if rng.chance(swap_chance) { order.swap(rng.below(page_size), rng.below(page_size)) }
+      record_search(edit log, edit rng, "{query}", order, appeals[query])
+    }
+  }
+
+  var long = List.filled_by(long_size, item => Int(item))
+  for _ in 0..30 {
+    rng.shuffle(edit long)
+    record_search(edit log, edit rng, "long", long, List.filled(long_size, 0.9))
+  }
+
+  model = Model.fit(log)
+  range = model.compare_positions(long_size, 1, caution: 4.0) else panic("the ends are linked")
+  check(range.low < 0.5 < range.high, "the range holds the truth")
+
+  started = Clock.monotonic()
+  lists = List.filled_by(query_count, query => model.safe_list("{query}", names(today)))
+  check(Clock.monotonic() - started < 60s, "the safe lists take seconds")
+
+  var better = 0, worse = 0
+  for query, list in lists {
+    check(list.sorted() == names(today), "a safe list has just the items that were given")
+    var gain = 0.0
+    for at, name in list {
+      item = name.to_int() else panic("items are numbered")
+      gain += (appeals[query][item] - appeals[query][at]) / F64(at + 1)
+    }
+
+    if gain > 0.0 { better += 1 } else if gain < 0.0 { worse += 1 }
+  }
+
+  Console.print("{better} lists got better, and {worse} got worse")
+  check(better > query_count / 4, "many lists get better")
+  check(worse < query_count / 1000, "hardly any get worse")
+}
+
+fn main() {
+  serve_all(swap_chance: 0.1)
+  serve_all(swap_chance: 0.0)
+}
