@@ -1,7 +1,7 @@
 // Rules that span several calls, stated as a user of the package would see them.
 
 import ./model/click_log { ClickLog }
-import ./model/fitting { Model }
+import ./model/fitting { Caution, Model }
 
 // Takes any set of positions such that no query's item was shown both inside and outside it. No
 // chain of shared items leaves such a set, and so nothing in it is comparable with anything
@@ -44,4 +44,14 @@ pub proof fn comparisons_chain(model: Model, a: Int, b: Int, c: Int) {
 
 spec fn was_shown_at(log: ClickLog, query: Str, item: Str, position: Int) -> Bool {
   log.counts_at(query, item, position).impressions > 0
+}
+
+pub proof fn either_order_gives_one_verdict(
+  model: Model,
+  query: Text,
+  a: Text,
+  b: Text,
+  caution: Caution,
+) {
+  claim model.compare_items(query, a, b, caution) == model.compare_items(query, b, a, caution)
 }

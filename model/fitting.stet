@@ -6,7 +6,9 @@ must only panic explicitly
 part comparing, ordering, ranking, serving, verdicts, lemmas/estimates
 
 import ./chance { Chance, Ratio, chance_from, ratio_from_log, ratio_of }
-import ./click_log { ClickLog, Counts, Placements, total, total_is_exact, were_all_shown }
+import ./click_log {
+  ClickLog, Counts, Placements, part_is_within_total, total, total_is_exact, were_all_shown,
+}
 import ./curve { Curve, Doubts, Exposure, NotSettled, Share, contrast, estimate_curve }
 import ./grouping {
   LinkClicks, are_named_by_top, find_groups, joins_only_by_chains, keeps_links_together,

@@ -5,7 +5,7 @@ part of fitting
 pub type Verdict = unknown | not_comparable | too_close | clearly_better(Text)
 
 // What the log shows of an item in one group.
-data Standing { clicks: Int, log_looks: F64, shares: List<Share> }
+data Standing { counts: Counts, log_looks: F64, shares: List<Share> }
 
 // An item's standing in each group where it was shown.
 type Standings = Map<Size, Standing>
@@ -20,6 +20,20 @@ pub fn Model.compare_items(
   second: Str,
   caution: Caution = default_caution,
 ) -> Verdict {
+  claim (result is :unknown) == not (@was_shown(query, first) and @was_shown(query, second))
+  claim (result is :too_close | :clearly_better(_)) == any group: Size {
+    @was_shown_in(query, first, group) and @was_shown_in(query, second, group)
+  }
+
+  claim if result is :clearly_better(winner) { winner == first or winner == second }
+
+  // One click is never enough.
+  claim if result is :clearly_better(winner) { @log.counts(query, winner).clicks >= 2 }
+
+  // The safe list asks `beats` directly.
+  claim (result is :clearly_better(winner) and winner == first)
+    == @beats(@standings(query, first), @standings(query, second), caution)
+
   a = @standings(query, first)
   b = @standings(query, second)
   if a.is_empty() or b.is_empty() { return :unknown }
@@ -38,11 +52,11 @@ fn Model.leads_somewhere(self, a: Standings, b: Standings, caution: Caution) -> 
 }
 
 fn Model.leads(self, a: Standing, b: Standing, caution: Caution) -> Bool {
-  if a.clicks < 2 { return false }
+  if a.counts.clicks < 2 { return false }
 
   // The leader gives up a click and the other gains one, so that no one click can decide.
-  fewer = F64(a.clicks - 1)
-  more = F64(b.clicks) + 1.0
+  fewer = F64(a.counts.clicks - 1)
+  more = F64(b.counts.clicks) + 1.0
   lead = (fewer / more).ln() + (b.log_looks - a.log_looks) - least_lead
   luck = 1.0 / fewer + 1.0 / more
 
@@ -54,12 +68,44 @@ fn Model.leads(self, a: Standing, b: Standing, caution: Caution) -> Bool {
 }
 
 fn Model.standings(self, query: Str, item: Str) -> Standings {
+  claim result.is_empty() == not @was_shown(query, item)
+  claim every group: Size { result.has(group) == @was_shown_in(query, item, group) }
+  claim every group, standing in result {
+    @log.adds_up_to(standing.counts, query, item, position => @is_in(position, group))
+  }
+
+  claim every _, standing in result { standing.counts.clicks <= @log.counts(query, item).clicks }
+
   var standings = Standings()
   placements = @log.placements(query, item) else return standings
 
   // Sorting makes the sums round the same way, whatever order the lists were recorded in.
-  for group, positions in @split_by_group(placements.keys().sorted()) {
-    standings[group] = @standing(placements, positions)
+  shown_at = placements.keys().sorted()
+  prove @are_placements(query, item, placements)
+  prove every position in shown_at { placements.has(position) }
+  prove every position, _ in placements { shown_at.has(position) }
+  by_group = @split_by_group(shown_at)
+  prove every group, positions in by_group { @are_positions_in(placements, group, positions) }
+  prove every position, _ in placements { by_group.has(@group_tops[position - 1]) }
+  for group, positions in by_group {
+    invariant every done: Size {
+      standings.has(done) == (by_group.has(done) and not _rest.has(done))
+    }
+
+    invariant every done, standing in standings {
+      @was_shown_in(query, item, done)
+        and @log.adds_up_to(standing.counts, query, item, position => @is_in(position, done))
+    }
+
+    standings[group] = @standing(query, item, placements, group, positions)
+  }
+
+  prove @log.counts_at(query, item, shown_at[0]).impressions > 0
+  prove standings.has(@group_tops[shown_at[0] - 1])
+  prove every group, standing in standings {
+    standing.counts.clicks <= @log.counts(query, item).clicks
+  } by {
+    part_is_within_total(@log, query, item, position => @is_in(position, group), standing.counts)
   }
 
   standings
@@ -67,7 +113,33 @@ fn Model.standings(self, query: Str, item: Str) -> Standings {
 
 // Looks are added up next to the most examined of these positions, since next to the group's top
 // they can be out of a float's range.
-fn Model.standing(self, placements: Placements, positions: [Int]) -> Standing {
+fn Model.standing(
+  self,
+  _query: Str,
+  _item: Str,
+  placements: Placements,
+  _group: Size,
+  positions: [Int],
+) -> Standing {
+  proved require @are_placements(_query, _item, placements)
+  proved require @are_positions_in(placements, _group, positions)
+
+  claim @was_shown_in(_query, _item, _group)
+  claim @log.adds_up_to(result.counts, _query, _item, position => @is_in(position, _group))
+
+  parts = positions.map(position => placements[position])
+  counts = total(parts)
+  proof total_is_exact(
+    @log,
+    _query,
+    _item,
+    position => @is_in(position, _group),
+    positions,
+    parts,
+    counts,
+  )
+  prove @log.counts_at(_query, _item, positions[0]).impressions > 0 and @is_in(positions[0], _group)
+
   var highest = -F64.infinity()
   for position in positions { highest = max(highest, @levels[position - 1]) }
 
@@ -78,6 +150,9 @@ fn Model.standing(self, placements: Placements, positions: [Int]) -> Standing {
 
   looks = shares.sum(share => share.fraction)
   for edit share in shares { share.fraction /= looks }
-  clicks = total(positions.map(position => placements[position])).clicks
-  Standing { clicks, log_looks: highest + looks.ln(), shares }
+  Standing { counts, log_looks: highest + looks.ln(), shares }
+}
+
+spec fn Model.was_shown(self, query: Str, item: Str) -> Bool {
+  any position: Int { @log.counts_at(query, item, position).impressions > 0 }
 }

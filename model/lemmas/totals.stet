@@ -40,6 +40,19 @@ pub proof fn total_is_exact(
   prove sum.clicks == visited.sum(position => log.share(query, item, position, is_included).clicks)
 }
 
+// An item has no more clicks at some of its positions than at all of them.
+pub proof fn part_is_within_total(
+  log: ClickLog,
+  query: Str,
+  item: Str,
+  is_included: fn(Int) -> Bool,
+  sum: Counts,
+) {
+  require log.adds_up_to(sum, query, item, is_included)
+
+  claim sum.clicks <= log.counts(query, item).clicks
+}
+
 // A sum needn't visit the numbers that add nothing, and can take the rest in any order.
 proof fn sum_skips_zeros(visited: [Int], all: [Int], term: fn(Int) -> Int) {
   require visited.all_distinct(number => number), all.all_distinct(number => number)
