@@ -1,7 +1,10 @@
 # Notes
 
 ## Open questions about the spec
-None.
+- **Which gives way, the fit's speed or the safe lists', on one odd kind of log?** It has a thousand
+  queries or more, and it's mainly very long, widely shuffled lists that link its top positions. Here
+  the fit gives way, and takes two to four times as long, since 100,000 safe lists would otherwise
+  take from minutes to hours. That's done for the top ten positions only.
 
 ## Rules that must always hold
 1. Every impression and click that I record is counted exactly, and a list that's refused changes
@@ -50,6 +53,7 @@ None.
   appeal free. For two positions it's that of the logarithm of the ratio of their examinations, and
   for two items in a group, of their looks. It goes by the clicks that the curve expects, so within a
   group, a clicked item also counts at positions where it was only shown.
+- A doubt of more than a trillion, which takes links that contradict each other, can be overstated.
 - Two comparable positions get the ratio of their examinations, and that divided and multiplied by
   e^(caution × doubt). Others get no numbers. A figure too large to hold is the largest finite one,
   and one too small is 0.

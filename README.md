@@ -5,6 +5,9 @@ displayed lists and clicks, and says where the logs can't tell them apart.
 ## Using it
 Add it to a project with `stet add PATH/TO/THIS/FOLDER search/relevance`.
 
+To serve results, hand `safe_list` the list that you'd show today. It comes back changed only where
+the logs are clear. Don't serve `rankings`: they come in pieces, and their leads may be luck.
+
 ```stet
 import search/relevance { ClickLog, Model }
 
@@ -12,31 +15,34 @@ fn main() {
   var log = ClickLog()
 
   // Each list is the query, the items from the top down, and the positions clicked. The top is 1.
-  for _ in 0..40 { log.record("boots", ["red", "blue"], [1]) }
-  for _ in 0..20 { log.record("boots", ["red", "blue"], [2]) }
-  for _ in 0..40 { log.record("boots", ["red", "blue"], []) }
+  for _ in 0..400 { log.record("boots", ["red", "blue"], [1]) }
+  for _ in 0..200 { log.record("boots", ["red", "blue"], [2]) }
+  for _ in 0..400 { log.record("boots", ["red", "blue"], []) }
 
   // A few lists in another order are what tell appeal from position.
-  for _ in 0..8 { log.record("boots", ["blue", "red"], [1]) }
-  log.record("boots", ["blue", "red"], [2])
-  log.record("boots", ["blue", "red"], [])
+  for _ in 0..80 { log.record("boots", ["blue", "red"], [1]) }
+  for _ in 0..10 { log.record("boots", ["blue", "red"], [2]) }
+  for _ in 0..10 { log.record("boots", ["blue", "red"], []) }
 
   model = Model.fit(log)
-  for ranking in model.rankings("boots") {
-    Console.print("In group {ranking.group}:")
-    for estimate in ranking.items {
-      Console.print("  {estimate.item} {estimate.chance.to_fixed(2)} ({estimate.counts.clicks} clicks)")
-    }
+
+  // Green was never shown, so it stays where it is.
+  Console.print(model.safe_list("boots", ["green", "red", "blue"]).join(", "))
+
+  if model.compare_items("boots", "red", "blue") is :clearly_better(winner) {
+    Console.print("{winner} is clearly better")
   }
 
-  if model.appeal("boots", "green") is :unknown { Console.print("green was never shown") }
+  if model.compare_positions(2, 1) is some(range) {
+    bounds = "{range.low.to_fixed(2)} to {range.high.to_fixed(2)}"
+    Console.print("Position 2 is examined {range.ratio.to_fixed(2)} times as often ({bounds})")
+  }
 }
 ```
 ```text
-In group 1:
-  blue 0.76 (28 clicks)
-  red 0.40 (41 clicks)
-green was never shown
+green, blue, red
+blue is clearly better
+Position 2 is examined 0.25 times as often (0.20 to 0.32)
 ```
 For a fuller example, `stet run demo/main.stet` simulates shoppers and prints the estimates beside
 the truth.
@@ -46,10 +52,16 @@ the truth.
 | `log.record(query, shown, clicked)` | Counts one list. Fails with `NoSuchPosition` if a click is outside it. |
 | `log.counts(query, item)` | Exact impressions and clicks. See also `counts_at` and `position_counts`. |
 | `Model.fit(log, options)` | Fits a snapshot of the log, kept as `model.log`. Fails with `NotSettled` if the rounds run out. |
+| `model.safe_list(query, items, caution)` | Your list, with each item moved up past those that it's clearly better than. Any list is accepted. |
+| `model.compare_items(query, a, b, caution)` | `:clearly_better(item)`, `:too_close`, `:not_comparable` or `:unknown`. |
+| `model.compare_positions(a, b, caution)` | How many times as often `a` is examined as `b`, as a `ratio`, a `low` and a `high`. None if they aren't comparable. |
 | `model.rankings(query)` | The query's items, best first, in one ranking for each group of positions. |
 | `model.appeal(query, item)` | `:unknown`, or `:known` with an estimate for each group that it was shown in. |
 | `model.groups()` | The groups of comparable positions, each with its piece of the position curve. |
 | `model.are_comparable(a, b)` | Whether two positions are in one group. See also `group_of`. |
+
+`caution` is how many standard errors to allow for luck. It's any number from 0 up, and 2 if you
+leave it out.
 
 | Option | Default | Meaning |
 |-|-|-|
@@ -61,6 +73,11 @@ the truth.
 A click is taken to need two independent things: the position is examined, and the item appeals to
 someone with that query. The fit alternately estimates the appeals and the position curve.
 
+- **Ranges and verdicts are approximate where clicks are few.** They rest on standard errors, which
+  describe large counts well and small ones only roughly. So a clear lead can now and then be luck.
+  NOTES.md has the formulas. Smoothing plays no part in them.
+- **The safe list only passes neighbors.** An item stops under the first that it isn't clearly better
+  than, such as an unknown one, even if there are worse ones further up.
 - **Groups.** An item that was clicked at two positions for one query links them, and a group is
   what chains of links connect. Never compare numbers from different groups.
 - **Scale.** Clicks only show examination × appeal, so the curve takes each group's most
@@ -70,7 +87,7 @@ someone with that query. The fit alternately estimates the appeals and the posit
 - **Where the logs can't tell.** A position that's alone in its group has no examination, and its
   items' estimates have `is_corrected: false`. If your lists never change order, that's all of them.
 - **Comparable doesn't mean precise.** A link that rests on a click or two is noisy, and the noise
-  adds up along a chain. It can lift all the items below it, and leave them so few looks that
+  adds up along a chain, as `compare_positions` shows. It can lift all the items below it, and leave them so few looks that
   smoothing upsets their order. Raise `link_clicks` to ask for more.
 - **Smoothing trusts looks, and low positions get few.** An impression at the group's top position
   is one look, and one elsewhere counts in proportion to its examination. An item's score is moved
@@ -86,6 +103,15 @@ to 4 s.
 Memory grows with the distinct queries, items and positions, at about 300 bytes for each query and
 item that's seen at a position or two. Ten million lists of ten items, over 100,000 queries, took
 about 35 s to make and record, 1.4 s to fit and 550 MB.
+
+A safe list of ten for each of 100,000 queries took under a second. Working out the doubts adds
+about a tenth to a fit, and up to a quarter where each item is shown at hundreds of positions. Very
+long lists cost more, if their items move by dozens or hundreds of places:
+- A range, or a verdict on such items, can need a pass of the solver, which took 10 ms for a list of
+  3,000 that was shuffled 20 times. A safe list of all 3,000 took 4 s there, and one of hundreds of
+  much-clicked items can take minutes.
+- If it's mainly those lists that link the top ten positions, and there are a thousand queries or
+  more, the fit solves for those ten in advance. It then took two to four times as long.
 
 ## What's proved
 These hold for every log and all options, on every call that returns.
@@ -108,12 +134,21 @@ These hold for every log and all options, on every call that returns.
 - **Range.** An item's chance is its score, up to 1. It's worked out to be from 0 to 1, with no
   check that could panic.
 - **Smoothing.** For the same clicks, the formula for a score never gives more for more looks.
+- **The safe list.** It has exactly the items that you gave. Two change order only if
+  `compare_items` calls the one that goes ahead clearly better, and none is left just under an item
+  that it's clearly better than.
+- **Verdicts.** Asking the other way round gives the same verdict. A winner is one of the two items,
+  and has at least two clicks for the query. The verdict is unknown exactly when either was never
+  shown, and otherwise not comparable exactly when they share no group. Which leads are clear is only
+  tested.
+- **Ranges.** Two positions get numbers exactly when they're comparable, and those are finite and
+  not negative.
 
 **Checked at run time**
 - Each examination is checked to be from 0 to 1, and each impression's looks not to be negative, since
   the prover can't follow `exp`. Otherwise `Model.fit` would fail with `NotSettled`. No log is known
   to cause that.
-- The indexes inside the curve's solver are checked, and so is that a count fits in 64 bits and a
+- The indexes inside the curve's solver and the working out of doubts are checked, and so is that a count fits in 64 bits and a
   position in 32. Those would panic.
 
 **Only tested,** against a plain version (at several `link_clicks` and any `smoothing`), simulated
@@ -125,3 +160,5 @@ users and worked examples:
   shown, and how far smoothing can hold it back. And rule 6, that a lucky click further down
   can't rescale the chances above it.
 - That equal appeals come out close enough to tie, and then go by name.
+- The values of the doubts and ranges, which leads are clear, and that the safe list's moves are just
+  those that NOTES.md describes.
