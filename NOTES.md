@@ -1,10 +1,11 @@
 # Notes
 
 ## Open questions about the spec
-- **Which gives way, the fit's speed or the safe lists', on one odd kind of log?** It has a thousand
-  queries or more, and it's mainly very long, widely shuffled lists that link its top positions. Here
-  the fit gives way, and takes two to four times as long, since 100,000 safe lists would otherwise
-  take from minutes to hours. That's done for the top ten positions only.
+- **May an item pass a pinned one without being clearly better than it?** Two items that change
+  places across a pin also change order with the pinned item. The ticket for pins compares only those
+  two, which can break rule 7. Here rule 7 wins, on just the lists where they clash. So nothing passes
+  an unknown ad that's pinned mid-page, and a seldom-clicked one holds back most moves across it. If
+  that's unwanted, rule 7 has to leave out pinned items.
 
 ## Rules that must always hold
 1. Every impression and click that I record is counted exactly, and a list that's refused changes
@@ -29,6 +30,8 @@
    goes ahead is clearly better than the other.
 8. Asking about two items the other way round names the same winner, or the same lack of one.
 9. An item with fewer than two clicks is never clearly better than another.
+10. An item at a pinned position comes back at that position, whether it's known or not.
+11. With no position of the list pinned, the safe list is just what it is without pins.
 
 ## Other rules
 - Smoothing is 5 by default, though it can hold back a lead that rests on a few looks (rule 5).
@@ -46,6 +49,9 @@
 - Smoothing affects the items' scores and chances, and never the curve or the groups.
 - Links that contradict each other can leave many curves that fit equally well. The fit gives one.
 - A position that no list reached has no group, and isn't comparable even with itself.
+- On one odd kind of log the fit gives way, so that safe lists stay quick. It has a thousand queries
+  or more, and it's mainly very long, widely shuffled lists that link its top positions. The fit then
+  takes two to four times as long. That's done for the top ten positions only.
 
 ### Ranges, verdicts and the safe list
 - Caution is any number from 0 up, and 2 by default. It's chosen for each question.
@@ -64,5 +70,11 @@
 - Two items are unknown if either was never shown for the query, and not comparable if they share no
   group. One is clearly better if it leads in some group and the other leads in none. Otherwise
   they're too close to call, as a known item is against itself.
-- The safe list takes my items from the top down, and moves each up past the one just above it for as
-  long as it's clearly better than that one. Any list is accepted, for any query.
+- The safe list takes my unpinned items from the top down. Each changes places with the nearest
+  unpinned item above it, for as long as it's clearly better than that one. Any list is accepted, for
+  any query.
+- Pins are positions, and the top is 1. Their order and repeats don't matter, and one that the list
+  doesn't have pins nothing. A copy of a pinned item is free to move, and passing its pinned twin
+  isn't a change of order.
+- If those moves would end in a list that breaks rule 7, they're made afresh, leaving out each one
+  that would break it. The highest move that's allowed is always made next, until none is left.
