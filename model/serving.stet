@@ -2,79 +2,160 @@
 
 part of fitting
 
-// Takes the items from the top down, and moves each up past the one just above it for as long as
-// it's clearly better than that one. "Clearly better" doesn't chain, so a sort can't do this.
+// An item of the list that was given.
+data Entry { item: Str, standings: Standings, is_pinned: Bool }
+
+// Takes the unpinned items from the top down, and has each change places with the nearest unpinned
+// one above it for as long as it's clearly better than that one. Moves are held back if the list
+// would otherwise end with a pinned item and another out of order, and no clear lead for that.
+// `pinned` has positions, and the top is 1.
 pub fn Model.safe_list(
   self,
   query: Str,
   items: [Str],
   caution: Caution = default_caution,
+  pinned: [Int] = [],
 ) -> List<Text> {
+  claim result.size == items.size
+  claim every position in pinned {
+    if 1 <= position <= items.size { result[position - 1] == items[position - 1] }
+  }
+
   // Items can repeat, so this says where in `items` each one came from.
   claim any order: List<Size> {
-    @is_safe_order(query, items, caution, order)
+    @is_safe_order(query, items, caution, pin_flags(items.size, pinned), order)
       and order.size == items.size
       and result.size == items.size
       and every at, index in order { result[at] == items[index] }
   }
 
-  order = @safe_order(query, items, caution)
+  order = @safe_order(query, items, caution, pin_flags(items.size, pinned))
   order.map(index => items[index])
 }
 
+// Whether each position of the list is pinned, from the top down.
+fn pin_flags(size: Size, pinned: [Int]) -> List<Bool> {
+  claim result.size == size and every at, flag in result { flag == pinned.has(at + 1) }
+
+  var flags = List.filled(size, false)
+  for position in pinned {
+    if 1 <= position <= size { flags[position - 1] = true }
+  }
+
+  flags
+}
+
 // The indexes of the items, in their new order.
-fn Model.safe_order(self, query: Str, items: [Str], caution: Caution) -> List<Size> {
-  claim result.size == items.size and @is_safe_order(query, items, caution, result)
+fn Model.safe_order(
+  self,
+  query: Str,
+  items: [Str],
+  caution: Caution,
+  is_pinned: [Bool],
+) -> List<Size> {
+  proved require is_pinned.size == items.size
 
-  standings = items.map(item => @standings(query, item))
-  var order = List<Size>()
-  for index, rising in standings {
-    invariant order.size == index and order.all_distinct(other => other)
-    invariant every other in order { other < index }
-    invariant every at in 0..index {
-      every above in 0..at {
-        order[above] < order[at] or @beats(standings[order[above]], standings[order[at]], caution)
-      }
+  claim result.size == items.size and @is_safe_order(query, items, caution, is_pinned, result)
+
+  entries = List.filled_by(items.size, index => Entry {
+    item: items[index],
+    standings: @standings(query, items[index]),
+    is_pinned: is_pinned[index],
+  })
+
+  // An item that wrongly passes a pin can be pushed back by a later one, so it's the end that
+  // counts.
+  order = @move_up(entries, caution, minds_pins: false)
+  for at, index in order {
+    if not @may_pass_pins(entries, caution, index, index, at) {
+      return @move_up(entries, caution, minds_pins: true)
     }
-
-    invariant every at in 1..index {
-      not @beats(standings[order[at]], standings[order[at - 1]], caution)
-    }
-
-    var place = index
-    while place > 0 and @beats(rising, standings[order[place - 1]], caution) {
-      invariant 0 <= place <= index
-      invariant every at in place..index { @beats(rising, standings[order[at]], caution) }
-
-      place -= 1
-    }
-
-    order.insert(place, index)
   }
 
   order
 }
 
-// Whether the order has each index once, puts an item ahead of an earlier one only if it's clearly
-// better, and leaves none just below one that it's clearly better than.
+// "Clearly better" doesn't chain, so a sort can't do this. Two items never change places twice.
+fn Model.move_up(self, entries: [Entry], caution: Caution, minds_pins: Bool) -> List<Size> {
+  var order: List<Size> = List.filled_by(entries.size, index => index)
+  var start: Size = 0
+  while start < entries.size {
+    if entries[start].is_pinned {
+      start += 1
+      continue
+    }
+
+    rising = order[start]
+    var place = start
+    for above in reverse 0..start {
+      if entries[above].is_pinned { continue }
+      sinking = order[above]
+      if not @beats(entries[rising].standings, entries[sinking].standings, caution) { break }
+      if minds_pins {
+        if not @may_pass_pins(entries, caution, rising, place, above) { break }
+        if not @may_pass_pins(entries, caution, sinking, above, place) { break }
+      }
+
+      order.swap(above, place)
+      place = above
+    }
+
+    // An item that a pin held back may be free to move, now that those above it have shifted.
+    start = if minds_pins { place + 1 } else { start + 1 }
+  }
+
+  order
+}
+
+// Whether the item that was given at `index` may pass all the pins between two places.
+fn Model.may_pass_pins(
+  self,
+  entries: [Entry],
+  caution: Caution,
+  index: Size,
+  source: Size,
+  target: Size,
+) -> Bool {
+  for pin in min(source, target) + 1..max(source, target) {
+    if not entries[pin].is_pinned or entries[pin].item == entries[index].item { continue }
+    (ahead, behind) = if target < pin { (index, pin) } else { (pin, index) }
+    if ahead > behind and not @beats(entries[ahead].standings, entries[behind].standings, caution) {
+      return false
+    }
+  }
+
+  true
+}
+
+// Whether the order has each index once, leaves the pinned ones in place, puts an item ahead of an
+// earlier one only if it's clearly better or one is the other's pinned twin, and leaves no unpinned
+// item just below an unpinned one that it's clearly better than.
 spec fn Model.is_safe_order(
   self,
   query: Str,
   items: [Str],
   caution: Caution,
+  is_pinned: [Bool],
   order: [Size],
 ) -> Bool {
   order.size == items.size
+    and is_pinned.size == items.size
     and order.all_distinct(index => index)
     and (every index in order { index < items.size })
+    and (every at, index in order {
+      if is_pinned[at] { index == at }
+    })
     and (every at in 0..order.size {
       every above in 0..at {
         order[above] < order[at]
           or @is_better(query, items[order[above]], items[order[at]], caution)
+          or ((is_pinned[above] or is_pinned[at]) and items[order[above]] == items[order[at]])
       }
     })
     and every at in 1..order.size {
-      not @is_better(query, items[order[at]], items[order[at - 1]], caution)
+      is_pinned[at - 1]
+        or is_pinned[at]
+        or not @is_better(query, items[order[at]], items[order[at - 1]], caution)
     }
 }
 

@@ -36,6 +36,16 @@ pub fn single_position_log() -> ClickLog {
   log
 }
 
+// Each of a, b, c and d is clearly better than those after it.
+pub fn graded_log() -> ClickLog {
+  var log = ClickLog()
+  for (item, clicks) in [("a", 400), ("b", 200), ("c", 100), ("d", 20)] {
+    record_at(edit log, "q", item, position: 1, times: 1000, clicks)
+  }
+
+  log
+}
+
 // Nothing links the two positions. a leads at the first, and b at the second.
 pub fn split_log() -> ClickLog {
   var log = ClickLog()
