@@ -56,6 +56,9 @@ test "an item doesn't go ahead of a pinned one that it isn't clearly better than
 test "a pinned item doesn't go ahead of one that it isn't clearly better than" {
   expect served("b d a", [2]) == "b d a"
   expect served("c b d a", [2, 3]) == "c b d a"
+
+  // That a copy of the pinned c started ahead of b doesn't let the pinned one pass it.
+  expect served("c b c a a", [3]) == "a b c a c"
 }
 
 test "nothing is held back if a later move puts the order right" {

@@ -2,6 +2,7 @@
 
 import math { dot }
 import relevance { ClickLog, Counts, Model, Options, Verdict }
+import ../model/helpers { record_at }
 
 type Query = boots | hats
 type Item = a | b | c | d
@@ -297,6 +298,52 @@ fn plain_safe_list(groups: [PlainGroup], query: Query, items: [Item], caution: F
   list.map(item => item.name)
 }
 
+// Rule 7 of NOTES.md. `order` says where in `items` each one came from.
+fn keeps_order(items: [Item], order: [Int], is_better: fn(Item, Item) -> Bool) -> Bool {
+  for at, behind in order {
+    for ahead in order[..at] {
+      has_passed = ahead > behind and items[ahead] != items[behind]
+      if has_passed and not is_better(items[ahead], items[behind]) { return false }
+    }
+  }
+
+  true
+}
+
+fn plain_pinned_list(
+  items: [Item],
+  pinned: [Int],
+  is_better: fn(Item, Item) -> Bool,
+) -> List<Text> {
+  given = List.filled_by(items.size, at => at)
+  free = given.filter(at => not pinned.has(at + 1))
+  var order = copy given
+  for start in 0..free.size {
+    for slot in reverse 1..start + 1 {
+      if not is_better(items[order[free[slot]]], items[order[free[slot - 1]]]) { break }
+      order.swap(free[slot - 1], free[slot])
+    }
+  }
+
+  if not keeps_order(items, order, is_better) {
+    order = given
+    var slot = 1
+    while slot < free.size {
+      var moved = copy order
+      moved.swap(free[slot - 1], free[slot])
+      is_clear = is_better(items[order[free[slot]]], items[order[free[slot - 1]]])
+      if is_clear and keeps_order(items, moved, is_better) {
+        order = moved
+        slot = 1
+      } else {
+        slot += 1
+      }
+    }
+  }
+
+  order.map(index => items[index].name)
+}
+
 test "the ranges match the plain version" (lists: Lists, link_clicks: FewClicks) {
   model = Model.fit(log_of(lists), Options { link_clicks })
   groups = plain_groups(lists, link_clicks)
@@ -322,6 +369,8 @@ test "the ranges match the plain version" (lists: Lists, link_clicks: FewClicks)
 }
 
 type Served = List<Item> where it.size <= 6
+type Pin = Int where -1 <= it <= 7
+type Pins = List<Pin> where it.size <= 4
 
 // These logs are small, so it takes little caution for some leads to be clear and others not.
 test "the verdicts and safe lists match the plain version" (
@@ -329,9 +378,11 @@ test "the verdicts and safe lists match the plain version" (
   link_clicks: FewClicks,
   smoothing: Size,
   items: Served,
+  pins: Pins,
 ) {
   model = Model.fit(log_of(lists), Options { link_clicks, smoothing })
   groups = plain_groups(lists, link_clicks)
+  pinned = pins.map(pin => Int(pin))
   for caution in [0.0, 0.25, 0.5, 1.0, 2.0] {
     for query in Query.all {
       for a in Item.all {
@@ -343,6 +394,32 @@ test "the verdicts and safe lists match the plain version" (
 
       expect model.safe_list(query.name, items.map(item => item.name), caution)
         == plain_safe_list(groups, query, items, caution)
+      expect model.safe_list(query.name, items.map(item => item.name), caution, pinned)
+        == plain_pinned_list(items, pinned, (a, b) => {
+          plain_verdict(groups, query, a, b, caution) == :clearly_better(a.name)
+        })
+    }
+  }
+}
+
+// In the first log every lead is clear. In the second, a and b are too close, and so are b and c.
+test "every way of pinning a short list matches the plain version" {
+  var log = ClickLog()
+  clicks = each([400, 200, 100, 20], [240, 210, 180, 20])
+  for at, item in Item.all {
+    record_at(edit log, "q", item.name, position: 1, times: 1000, clicks: clicks[at])
+  }
+
+  model = Model.fit(log)
+  size = each(0..6)
+  for code in 0..4.pow(size) {
+    items = List.filled_by(size, at => Item.all[code / 4.pow(at) % 4])
+    for mask in 0..2.pow(size) {
+      pinned = List.filled_by(size, at => at + 1).filter(pin => mask / 2.pow(pin - 1) % 2 == 1)
+      expect model.safe_list("q", items.map(item => item.name), pinned: pinned)
+        == plain_pinned_list(items, pinned, (a, b) => {
+          model.compare_items("q", a.name, b.name) == :clearly_better(a.name)
+        })
     }
   }
 }
