@@ -1,5 +1,6 @@
-// Makes a safe list of ten for each of 100,000 queries, in logs that also have very long lists.
-// Inverting the curve's whole matrix, or solving it again for each verdict, would take hours here.
+// Makes a safe list of ten for each of 100,000 queries, with pins and without, in logs that also
+// have very long lists. Inverting the curve's whole matrix, or solving it again for each verdict,
+// would take hours here.
 
 import random
 import relevance { ClickLog, Model }
@@ -72,6 +73,23 @@ fn serve_all(swap_chance: F64) {
   Console.print("{better} lists got better, and {worse} got worse")
   check(better > query_count / 4, "many lists get better")
   check(worse < query_count / 1000, "hardly any get worse")
+
+  serve_with_pins(model, names(today), [8, 1, 4])
+}
+
+fn serve_with_pins(model: Model, today: [Text], pinned: [Int]) {
+  started = Clock.monotonic()
+  lists = List.filled_by(query_count, query => model.safe_list("{query}", today, pinned: pinned))
+  check(Clock.monotonic() - started < 60s, "the safe lists with pins take seconds")
+
+  for list in lists {
+    check(list.sorted() == today, "a safe list has just the items that were given")
+    check(pinned.all(position => list[position - 1] == today[position - 1]), "pinned items stay")
+  }
+
+  changed = lists.count(list => list != today)
+  Console.print("{changed} lists changed with the pins {pinned}")
+  check(changed > query_count / 10, "many lists still change")
 }
 
 fn main() {
