@@ -74,20 +74,24 @@ fn serve_all(swap_chance: F64) {
   check(better > query_count / 4, "many lists get better")
   check(worse < query_count / 1000, "hardly any get worse")
 
-  serve_with_pins(model, names(today), [8, 1, 4])
+  serve_with_pins(model, today, [8, 1, 4])
 }
 
-fn serve_with_pins(model: Model, today: [Text], pinned: [Int]) {
+fn serve_with_pins(model: Model, today: [Int], pinned: [Int]) {
   started = Clock.monotonic()
-  lists = List.filled_by(query_count, query => model.safe_list("{query}", today, pinned: pinned))
+  lists =
+    List.filled_by(query_count, query => model.safe_list("{query}", names(today), pinned: pinned))
   check(Clock.monotonic() - started < 60s, "the safe lists with pins take seconds")
 
   for list in lists {
-    check(list.sorted() == today, "a safe list has just the items that were given")
-    check(pinned.all(position => list[position - 1] == today[position - 1]), "pinned items stay")
+    check(list.sorted() == names(today), "a safe list has just the items that were given")
+    check(
+      pinned.all(position => list[position - 1] == "{today[position - 1]}"),
+      "pinned items stay",
+    )
   }
 
-  changed = lists.count(list => list != today)
+  changed = lists.count(list => list != names(today))
   Console.print("{changed} lists changed with the pins {pinned}")
   check(changed > query_count / 10, "many lists still change")
 }
