@@ -33,6 +33,22 @@ pub fn Model.safe_list(
   order.map(index => items[index])
 }
 
+pub proof fn pins_outside_the_list_change_nothing(
+  model: Model,
+  query: Str,
+  items: [Str],
+  caution: Caution,
+  pinned: [Int],
+) {
+  require every position in pinned { position < 1 or position > items.size }
+
+  claim if model.safe_list(query, items, caution, pinned) returns with_pins {
+    if model.safe_list(query, items, caution) returns without { with_pins == without }
+  }
+
+  prove pin_flags(items.size, pinned) == pin_flags(items.size, [])
+}
+
 // Whether each position of the list is pinned, from the top down.
 fn pin_flags(size: Size, pinned: [Int]) -> List<Bool> {
   claim result.size == size and every at, flag in result { flag == pinned.has(at + 1) }
@@ -63,10 +79,46 @@ fn Model.safe_order(
     is_pinned: is_pinned[index],
   })
 
-  // An item that wrongly passes a pin can be pushed back by a later one, so it's the end that
-  // counts.
+  order = @fair_order(entries, caution)
+  prove every index in 0..items.size {
+    entries[index].item == items[index]
+      and entries[index].is_pinned == is_pinned[index]
+      and identical(entries[index].standings, @standings(query, items[index]))
+  }
+
+  prove every a in 0..items.size {
+    every b in 0..items.size {
+      if @compare_items(query, items[a], items[b], caution) returns verdict {
+        @wins(entries, caution, a, b) == is_win_for(verdict, items[a])
+      }
+    }
+  }
+
+  order
+}
+
+// An item that wrongly passes a pin can be pushed back by a later one, so it's the end that counts.
+fn Model.fair_order(self, entries: [Entry], caution: Caution) -> List<Size> {
+  claim result.size == entries.size and is_arrangement(entries, result)
+  claim every at in 0..result.size {
+    every above in 0..at {
+      result[above] < result[at]
+        or @wins(entries, caution, result[above], result[at])
+        or ((entries[above].is_pinned or entries[at].is_pinned)
+          and entries[result[above]].item == entries[result[at]].item)
+    }
+  }
+
+  claim every at in 1..result.size {
+    entries[at - 1].is_pinned
+      or entries[at].is_pinned
+      or not @wins(entries, caution, result[at], result[at - 1])
+  }
+
   order = @move_up(entries, caution, minds_pins: false)
   for at, index in order {
+    invariant every done in 0..at { @is_fair_at(entries, caution, order[done], done) }
+
     if not @may_pass_pins(entries, caution, index, index, at) {
       return @move_up(entries, caution, minds_pins: true)
     }
@@ -77,9 +129,37 @@ fn Model.safe_order(
 
 // "Clearly better" doesn't chain, so a sort can't do this. Two items never change places twice.
 fn Model.move_up(self, entries: [Entry], caution: Caution, minds_pins: Bool) -> List<Size> {
+  claim result.size == entries.size and is_arrangement(entries, result)
+  claim @are_free_moves_clear(entries, caution, result)
+  claim if minds_pins {
+    every at, index in result { @is_fair_at(entries, caution, index, at) }
+  }
+
+  claim every at in 1..result.size {
+    entries[at - 1].is_pinned
+      or entries[at].is_pinned
+      or not @wins(entries, caution, result[at], result[at - 1])
+  }
+
   var order: List<Size> = List.filled_by(entries.size, index => index)
   var start: Size = 0
   while start < entries.size {
+    invariant start <= entries.size
+      and order.size == entries.size
+      and is_arrangement(entries, order)
+    invariant @are_free_moves_clear(entries, caution, order)
+    invariant if minds_pins {
+      every at, index in order { @is_fair_at(entries, caution, index, at) }
+    }
+
+    invariant every at in 0..start {
+      every upper in 0..at {
+        if are_neighbors(entries, upper, at) and (upper == at - 1 or not minds_pins) {
+          not @wins(entries, caution, order[at], order[upper])
+        }
+      }
+    }
+
     if entries[start].is_pinned {
       start += 1
       continue
@@ -88,6 +168,42 @@ fn Model.move_up(self, entries: [Entry], caution: Caution, minds_pins: Bool) -> 
     rising = order[start]
     var place = start
     for above in reverse 0..start {
+      invariant above <= place <= start
+        and order.size == entries.size
+        and is_arrangement(entries, order)
+      invariant order[place] == rising and not entries[place].is_pinned
+      invariant every between in above..place { entries[between].is_pinned }
+      invariant @are_free_moves_clear(entries, caution, order)
+      invariant if minds_pins {
+        every at, index in order { @is_fair_at(entries, caution, index, at) }
+      }
+
+      invariant every at in 0..place {
+        every upper in 0..at {
+          if are_neighbors(entries, upper, at) and (upper == at - 1 or not minds_pins) {
+            not @wins(entries, caution, order[at], order[upper])
+          }
+        }
+      }
+
+      invariant every at in place + 1..start + 1 {
+        every upper in 0..at {
+          if not minds_pins and are_neighbors(entries, upper, at) {
+            not @wins(entries, caution, order[at], order[upper])
+          }
+        }
+      }
+
+      invariant every at in place + 1..start + 1 {
+        every upper in 0..place {
+          if not minds_pins
+              and are_neighbors(entries, upper, place)
+              and are_neighbors(entries, place, at) {
+            not @wins(entries, caution, order[at], order[upper])
+          }
+        }
+      }
+
       if entries[above].is_pinned { continue }
       sinking = order[above]
       if not @beats(entries[rising].standings, entries[sinking].standings, caution) { break }
@@ -116,7 +232,17 @@ fn Model.may_pass_pins(
   source: Size,
   target: Size,
 ) -> Bool {
+  proved require index < entries.size and source < entries.size and target < entries.size
+
+  claim result == every pin in min(source, target) + 1..max(source, target) {
+    @is_fair_to(entries, caution, index, target, pin)
+  }
+
   for pin in min(source, target) + 1..max(source, target) {
+    invariant every done in min(source, target) + 1..pin {
+      @is_fair_to(entries, caution, index, target, done)
+    }
+
     if not entries[pin].is_pinned or entries[pin].item == entries[index].item { continue }
     (ahead, behind) = if target < pin { (index, pin) } else { (pin, index) }
     if ahead > behind and not @beats(entries[ahead].standings, entries[behind].standings, caution) {
@@ -124,6 +250,68 @@ fn Model.may_pass_pins(
     }
   }
 
+  true
+}
+
+// Whether the order has each index once, with the pinned ones in place and no others there.
+spec fn is_arrangement(entries: [Entry], order: [Size]) -> Bool {
+  order.size == entries.size
+    and (every at in 0..order.size {
+      every above in 0..at { order[above] != order[at] }
+    })
+    and every at, index in order {
+      index < entries.size
+        and if entries[at].is_pinned { index == at } else { not entries[index].is_pinned }
+    }
+}
+
+// Whether these are unpinned places with only pinned ones between them.
+spec fn are_neighbors(entries: [Entry], upper: Int, lower: Int) -> Bool {
+  0 <= upper < lower < entries.size
+    and not entries[upper].is_pinned
+    and not entries[lower].is_pinned
+    and every between in upper + 1..lower { entries[between].is_pinned }
+}
+
+spec fn Model.wins(self, entries: [Entry], caution: Caution, a: Int, b: Int) -> Bool {
+  0 <= a < entries.size
+    and 0 <= b < entries.size
+    and @beats(entries[a].standings, entries[b].standings, caution)
+}
+
+spec fn Model.are_free_moves_clear(
+  self,
+  entries: [Entry],
+  caution: Caution,
+  order: [Size],
+) -> Bool {
+  order.size == entries.size and every at in 0..order.size {
+    every above in 0..at {
+      entries[above].is_pinned
+        or entries[at].is_pinned
+        or order[above] < order[at]
+        or @wins(entries, caution, order[above], order[at])
+    }
+  }
+}
+
+// Whether the item that was given at `index` can stand at `at`, as far as the pins go.
+spec fn Model.is_fair_at(self, entries: [Entry], caution: Caution, index: Int, at: Int) -> Bool {
+  every pin in 0..entries.size { @is_fair_to(entries, caution, index, at, pin) }
+}
+
+spec fn Model.is_fair_to(
+  self,
+  entries: [Entry],
+  caution: Caution,
+  index: Int,
+  at: Int,
+  pin: Int,
+) -> Bool {
+  if not (0 <= pin < entries.size and 0 <= index < entries.size) { return true }
+  if not entries[pin].is_pinned or entries[pin].item == entries[index].item { return true }
+  if at < pin < index { return @wins(entries, caution, index, pin) }
+  if index < pin < at { return @wins(entries, caution, pin, index) }
   true
 }
 
@@ -147,18 +335,20 @@ spec fn Model.is_safe_order(
     })
     and (every at in 0..order.size {
       every above in 0..at {
-        order[above] < order[at]
-          or @is_better(query, items[order[above]], items[order[at]], caution)
-          or ((is_pinned[above] or is_pinned[at]) and items[order[above]] == items[order[at]])
+        if @compare_items(query, items[order[above]], items[order[at]], caution) returns verdict {
+          order[above] < order[at]
+            or is_win_for(verdict, items[order[above]])
+            or ((is_pinned[above] or is_pinned[at]) and items[order[above]] == items[order[at]])
+        }
       }
     })
     and every at in 1..order.size {
-      is_pinned[at - 1]
-        or is_pinned[at]
-        or not @is_better(query, items[order[at]], items[order[at - 1]], caution)
+      if @compare_items(query, items[order[at]], items[order[at - 1]], caution) returns verdict {
+        is_pinned[at - 1] or is_pinned[at] or not is_win_for(verdict, items[order[at]])
+      }
     }
 }
 
-spec fn Model.is_better(self, query: Str, a: Str, b: Str, caution: Caution) -> Bool {
-  @compare_items(query, a, b, caution) is :clearly_better(winner) and winner == a
+spec fn is_win_for(verdict: Verdict, item: Str) -> Bool {
+  verdict is :clearly_better(winner) and winner == item
 }
