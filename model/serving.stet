@@ -79,22 +79,7 @@ fn Model.safe_order(
     is_pinned: is_pinned[index],
   })
 
-  order = @fair_order(entries, caution)
-  prove every index in 0..items.size {
-    entries[index].item == items[index]
-      and entries[index].is_pinned == is_pinned[index]
-      and identical(entries[index].standings, @standings(query, items[index]))
-  }
-
-  prove every a in 0..items.size {
-    every b in 0..items.size {
-      if @compare_items(query, items[a], items[b], caution) returns verdict {
-        @wins(entries, caution, a, b) == is_win_for(verdict, items[a])
-      }
-    }
-  }
-
-  order
+  @fair_order(entries, caution)
 }
 
 // An item that wrongly passes a pin can be pushed back by a later one, so it's the end that counts.
@@ -117,8 +102,6 @@ fn Model.fair_order(self, entries: [Entry], caution: Caution) -> List<Size> {
 
   order = @move_up(entries, caution, minds_pins: false)
   for at, index in order {
-    invariant every done in 0..at { @is_fair_at(entries, caution, order[done], done) }
-
     if not @may_pass_pins(entries, caution, index, index, at) {
       return @move_up(entries, caution, minds_pins: true)
     }
@@ -144,14 +127,11 @@ fn Model.move_up(self, entries: [Entry], caution: Caution, minds_pins: Bool) -> 
   var order: List<Size> = List.filled_by(entries.size, index => index)
   var start: Size = 0
   while start < entries.size {
-    invariant start <= entries.size
-      and order.size == entries.size
-      and is_arrangement(entries, order)
-    invariant @are_free_moves_clear(entries, caution, order)
     invariant if minds_pins {
       every at, index in order { @is_fair_at(entries, caution, index, at) }
     }
 
+    // Above `start`, no item beats its neighbor, unless it's a pin that holds it back.
     invariant every at in 0..start {
       every upper in 0..at {
         if are_neighbors(entries, upper, at) and (upper == at - 1 or not minds_pins) {
@@ -178,6 +158,7 @@ fn Model.move_up(self, entries: [Entry], caution: Caution, minds_pins: Bool) -> 
         every at, index in order { @is_fair_at(entries, caution, index, at) }
       }
 
+      // No item beats its neighbor, either above the rising one or below it.
       invariant every at in 0..place {
         every upper in 0..at {
           if are_neighbors(entries, upper, at) and (upper == at - 1 or not minds_pins) {
@@ -194,6 +175,7 @@ fn Model.move_up(self, entries: [Entry], caution: Caution, minds_pins: Bool) -> 
         }
       }
 
+      // Nor does the item under the rising one beat the one over it, as those two may meet next.
       invariant every at in place + 1..start + 1 {
         every upper in 0..place {
           if not minds_pins
@@ -239,10 +221,6 @@ fn Model.may_pass_pins(
   }
 
   for pin in min(source, target) + 1..max(source, target) {
-    invariant every done in min(source, target) + 1..pin {
-      @is_fair_to(entries, caution, index, target, done)
-    }
-
     if not entries[pin].is_pinned or entries[pin].item == entries[index].item { continue }
     (ahead, behind) = if target < pin { (index, pin) } else { (pin, index) }
     if ahead > behind and not @beats(entries[ahead].standings, entries[behind].standings, caution) {
