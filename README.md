@@ -24,10 +24,17 @@ fn main() {
   for _ in 0..10 { log.record("boots", ["blue", "red"], [2]) }
   for _ in 0..10 { log.record("boots", ["blue", "red"], []) }
 
+  // An ad that no one clicks.
+  for _ in 0..100 { log.record("boots", ["ad"], []) }
+
   model = Model.fit(log)
 
   // Green was never shown, so it stays where it is.
   Console.print(model.safe_list("boots", ["green", "red", "blue"]).join(", "))
+
+  // The ad sinks, unless its position is pinned.
+  Console.print(model.safe_list("boots", ["ad", "red", "blue"]).join(", "))
+  Console.print(model.safe_list("boots", ["ad", "red", "blue"], pinned: [1]).join(", "))
 
   if model.compare_items("boots", "red", "blue") is :clearly_better(winner) {
     Console.print("{winner} is clearly better")
@@ -41,6 +48,8 @@ fn main() {
 ```
 ```text
 green, blue, red
+blue, red, ad
+ad, blue, red
 blue is clearly better
 Position 2 is examined 0.25 times as often (0.20 to 0.32)
 ```
@@ -52,7 +61,7 @@ the truth.
 | `log.record(query, shown, clicked)` | Counts one list. Fails with `NoSuchPosition` if a click is outside it. |
 | `log.counts(query, item)` | Exact impressions and clicks. See also `counts_at` and `position_counts`. |
 | `Model.fit(log, options)` | Fits a snapshot of the log, kept as `model.log`. Fails with `NotSettled` if the rounds run out. |
-| `model.safe_list(query, items, caution)` | Your list, with each item moved up past those that it's clearly better than. Any list is accepted. |
+| `model.safe_list(query, items, caution, pinned)` | Your list, with each item moved up past those that it's clearly better than. Items at the `pinned` positions stay there. Any list is accepted. |
 | `model.compare_items(query, a, b, caution)` | `:clearly_better(item)`, `:too_close`, `:not_comparable` or `:unknown`. |
 | `model.compare_positions(a, b, caution)` | How many times as often `a` is examined as `b`, as a `ratio`, a `low` and a `high`. None if they aren't comparable. |
 | `model.rankings(query)` | The query's items, best first, in one ranking for each group of positions. |
@@ -61,7 +70,8 @@ the truth.
 | `model.are_comparable(a, b)` | Whether two positions are in one group. See also `group_of`. |
 
 `caution` is how many standard errors to allow for luck. It's any number from 0 up, and 2 if you
-leave it out.
+leave it out. `pinned` is a list of positions in any order, and is empty if you leave it out. The top
+is 1, and a position that the list doesn't have pins nothing.
 
 | Option | Default | Meaning |
 |-|-|-|
@@ -78,6 +88,11 @@ someone with that query. The fit alternately estimates the appeals and the posit
   NOTES.md has the formulas. Smoothing plays no part in them.
 - **The safe list only passes neighbors.** An item stops under the first that it isn't clearly better
   than, such as an unknown one, even if there are worse ones further up.
+- **A pin in mid-page can hold items back.** Unpinned items change places across a pin, and so change
+  order with the pinned item too. That needs a clear lead, like any change of order: an item that ends
+  up ahead of the pinned one has to be clearly better than it, and one that ends up behind, clearly
+  worse. So nothing crosses an unknown pinned item, and the items on each side are improved
+  separately. Pins at the very top or bottom hold nothing back.
 - **Groups.** An item that was clicked at two positions for one query links them, and a group is
   what chains of links connect. Never compare numbers from different groups.
 - **Scale.** Clicks only show examination × appeal, so the curve takes each group's most
@@ -104,9 +119,10 @@ Memory grows with the distinct queries, items and positions, at about 300 bytes 
 item that's seen at a position or two. Ten million lists of ten items, over 100,000 queries, took
 about 35 s to make and record, 1.4 s to fit and 550 MB.
 
-A safe list of ten for each of 100,000 queries took under a second. Working out the doubts adds
-about a tenth to a fit, and up to a quarter where each item is shown at hundreds of positions. Very
-long lists cost more, if their items move by dozens or hundreds of places:
+A safe list of ten for each of 100,000 queries took under a second, with pins or without. Working out
+the doubts adds about a tenth to a fit, and up to a quarter where each item is shown at hundreds of
+positions. Very long lists cost more, if their items move by dozens or hundreds of places:
+- With a list of 10,000 in the log, shuffled 30 times, those 100,000 safe lists took up to 13 s.
 - A range, or a verdict on such items, can need a pass of the solver, which took 10 ms for a list of
   3,000 that was shuffled 20 times. A safe list of all 3,000 took 4 s there, and one of hundreds of
   much-clicked items can take minutes.
@@ -134,9 +150,11 @@ These hold for every log and all options, on every call that returns.
 - **Range.** An item's chance is its score, up to 1. It's worked out to be from 0 to 1, with no
   check that could panic.
 - **Smoothing.** For the same clicks, the formula for a score never gives more for more looks.
-- **The safe list.** It has exactly the items that you gave. Two change order only if
-  `compare_items` calls the one that goes ahead clearly better, and none is left just under an item
-  that it's clearly better than.
+- **The safe list.** It has exactly the items that you gave. Two different items, pinned or not,
+  change order only if `compare_items` calls the one that goes ahead clearly better. No item is left
+  just under one that it's clearly better than, unless one of the two is pinned.
+- **Pins.** The item at a pinned position comes back at that position. Pins that are all outside the
+  list give the same answer as no pins.
 - **Verdicts.** Asking the other way round gives the same verdict. A winner is one of the two items,
   and has at least two clicks for the query. The verdict is unknown exactly when either was never
   shown, and otherwise not comparable exactly when they share no group. Which leads are clear is only
@@ -161,4 +179,5 @@ users and worked examples:
   can't rescale the chances above it.
 - That equal appeals come out close enough to tie, and then go by name.
 - The values of the doubts and ranges, which leads are clear, and that the safe list's moves are just
-  those that NOTES.md describes.
+  those that NOTES.md describes. That includes which moves are made across a pin, and that the moves
+  without pins are the same as before there were any.
