@@ -130,7 +130,8 @@ positions. Very long lists cost more, if their items move by dozens or hundreds 
   more, the fit solves for those ten in advance. It then took two to four times as long.
 
 ## What's proved
-These hold for every log and all options, on every call that returns.
+These hold for every log and all options, on every call that returns. They don't say that the
+estimates are accurate, or which items count as clearly better. Those are only tested.
 
 - **Counts.** Recording a list adds exactly its impressions and clicks to each item at its position,
   and to the positions' totals, and changes no other count. A list is refused exactly when a click
@@ -145,11 +146,11 @@ These hold for every log and all options, on every call that returns.
   in one group, and positions that a chain of links connects are always called comparable. A
   position has an examination, and its items are called corrected, exactly when it isn't alone in
   its group.
-- **Order.** No item is ranked above one whose score or chance is higher by more than a billionth of
-  it, and items with the same score go by name.
-- **Range.** An item's chance is its score, up to 1. It's worked out to be from 0 to 1, with no
-  check that could panic.
-- **Smoothing.** For the same clicks, the formula for a score never gives more for more looks.
+- **Order.** In a ranking, no item is above one whose score or chance is higher by more than a
+  billionth of it, and items with the same score go by name.
+- **Chances.** An item's chance is its score, up to 1, and is always from 0 to 1.
+- **Smoothing.** With the same clicks and the same group average, the formula for a score never gives
+  more for more looks. Working out an item's looks is only tested.
 - **The safe list.** It has exactly the items that you gave. Two different items, pinned or not,
   change order only if `compare_items` calls the one that goes ahead clearly better. No item is left
   just under one that it's clearly better than, unless one of the two is pinned.
@@ -157,8 +158,7 @@ These hold for every log and all options, on every call that returns.
   list give the same answer as no pins.
 - **Verdicts.** Asking the other way round gives the same verdict. A winner is one of the two items,
   and has at least two clicks for the query. The verdict is unknown exactly when either was never
-  shown, and otherwise not comparable exactly when they share no group. Which leads are clear is only
-  tested.
+  shown, and otherwise not comparable exactly when they share no group.
 - **Ranges.** Two positions get numbers exactly when they're comparable, and those are finite and
   not negative.
 
@@ -166,18 +166,20 @@ These hold for every log and all options, on every call that returns.
 - Each examination is checked to be from 0 to 1, and each impression's looks not to be negative, since
   the prover can't follow `exp`. Otherwise `Model.fit` would fail with `NotSettled`. No log is known
   to cause that.
-- The indexes inside the curve's solver and the working out of doubts are checked, and so is that a count fits in 64 bits and a
-  position in 32. Those would panic.
+- The indexes in the code that works out the curve and its standard errors are checked, and so is that
+  a count fits in 64 bits and a position in 32. A failed check would panic.
 
 **Only tested,** against a plain version (at several `link_clicks` and any `smoothing`), simulated
 users and worked examples:
 - That a fit settles, and doesn't fail with `NotSettled`.
 - The values of the curve, the looks and the scores, and that `appeal` and `rankings` give the same
   score.
-- So also rule 5 of NOTES.md: that with smoothing off the more attractive item leads wherever it was
-  shown, and how far smoothing can hold it back. And rule 6, that a lucky click further down
-  can't rescale the chances above it.
+- That with smoothing off the more attractive item leads wherever it was shown, and how far smoothing
+  can hold it back (rule 5 of NOTES.md).
+- That a lucky click which links a new position below a group changes other items' chances only
+  through smoothing (rule 6). The tests cover items that weren't shown at the new position. One that
+  was shown there too can lose chance, and its place in a ranking (see REVIEWS.md).
 - That equal appeals come out close enough to tie, and then go by name.
-- The values of the doubts and ranges, which leads are clear, and that the safe list's moves are just
-  those that NOTES.md describes. That includes which moves are made across a pin, and that the moves
-  without pins are the same as before there were any.
+- The values of the standard errors and the ranges, and which items count as clearly better.
+- That the safe list makes just the moves that NOTES.md describes, with pins or without. So it isn't
+  proved that any item moves across a pin.
