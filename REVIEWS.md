@@ -48,3 +48,62 @@ These gaps are named in README.md or NOTES.md, and could hurt a user.
     queries, and 0.003 s if it had 1,000.
 - **A weak link lets smoothing reverse a clear lead.** On case 1's log, `rankings` puts red above suede,
   while `compare_items` calls suede clearly better. The safe list isn't affected.
+
+## 2027-01-07, of dcdc32e
+The code is the same as in the review above, so I looked elsewhere, from a built program of my own.
+- I fitted 2,500 logs of lists of up to 1,000 that change as real ones do: neighbors swapped, feeds
+  that slide down, items promoted or sold out. Every fit settled.
+- On 2,000 random logs, with odd names, extreme options and extreme pins, I recorded the lists in
+  another order, and added 1,500 other queries. Neither changed a curve, range, verdict or safe list.
+- A safe list that reverses 2,000 items took under 0.2 s, with anything from no pins to 400.
+- I set ranges and safe lists beside a known truth, on 3,000 simulated shops (see the last section).
+- I timed logs that mix two kinds of traffic, which is where both bugs are. I found no answer that
+  NOTES.md rules out.
+
+### Bugs, worst first
+Both use a *browse page*: one query with the items 0 to 2,999, shown 100 times. Each list starts in
+that order. Even lists take the pairs of positions (1, 2), (3, 4), …, and odd ones (2, 3), (4, 5), …,
+and swap each pair with chance 0.5. So no item moves more than one place. Each position is clicked
+with chance 0.5. Options are the defaults.
+
+1. **Two logs that fit in 2 s between them take over 5 minutes as one.**
+   - Input: the browse page, and 100,000 other queries. Each of those has ten items, shown 5 times in
+     a fresh random order, with position p clicked with chance 0.5 / √p. Call `Model.fit`.
+   - Right: a few seconds. The browse page alone fits in 0.2 s, and the other queries alone in 1.7 s.
+     README.md gives up to 4 s for a chain of 3,000 positions and 1.4 s for 100,000 queries, and its
+     worst case for a mix is four times as long.
+   - Seen: 326 s. With another seed and 40 lists of the browse page, it took 253 s. Cut to 1,000
+     items, that page still made the fit take 79 s, and cut to 300, 23 s. Alone, those two took 0.02 s
+     and 0.005 s.
+2. **Promoting one item once makes the curve's ranges nearly 4,000 times slower.**
+   - Input: the browse page. Then record it once more, in its plain order but with the 100th item
+     moved to the top, and no clicks. Call `compare_positions(p, 1)` for each p from 1 to 3,000, as
+     you would to draw the curve with its error bars.
+   - Right: seconds at most. Without that last list, the 3,000 calls took 0.04 s. README.md does warn
+     of long lists whose items move far, but its 10 ms a range is for 3,000 items that are all
+     shuffled. Here one item moved far, once.
+   - Seen: 164 s, or 55 ms a range. The fit still took 0.4 s.
+
+### For the owner to decide
+**Where lists are seldom reordered, one click can decide a safe list, and ranges often miss.** The
+answers follow the formulas in NOTES.md. README.md names the gap, but says only that a clear lead
+"can now and then be luck".
+- For "boots", [red, blue] is shown 1,000 times, with 400 and 300 clicks. For "hats", [fez, cap] is
+  shown 1,000 times, with 10 clicks on cap. Now record [cap, fez] once, with cap clicked. Blue becomes
+  clearly better than red, and the safe list swaps them. Position 2 is said to be examined 0.001 to
+  0.08 times as often as position 1. The log itself rules that out, since position 2 was clicked in
+  30% of the lists for boots.
+- I simulated shops with 20 queries of ten items, each shown 300 times in a fixed order. Appeals were
+  from 0.03 to 0.3, and position p was examined with chance p^−0.7. Each shop also had a few lists
+  with one pair of neighbors swapped. Each row is 300 shops, at the default caution of 2, which
+  suggests that about 5% of ranges should miss.
+
+  | Swapped lists | Ranges for neighbors that miss the truth | Pairs that safe lists reorder for the worse |
+  |-|-|-|
+  | 5 | 107 of 172 (62%) | 250 of 912 (27%) |
+  | 20 | 232 of 622 (37%) | 488 of 2,480 (20%) |
+  | 100 | 135 of 1,884 (7%) | 302 of 4,535 (7%) |
+  | 1,000 | 105 of 2,700 (4%) | 104 of 15,181 (0.7%) |
+
+  With `link_clicks: 2`, boots stays as it was, and no list changes in the first two rows. So the
+  question is whether one click should be enough for a link that a safe list rests on.
