@@ -1,11 +1,7 @@
 # Notes
 
 ## Open questions about the spec
-- **May an item pass a pinned one without being clearly better than it?** Two items that change
-  places across a pin also change order with the pinned item. The ticket for pins compares only those
-  two, which can break rule 7. Here rule 7 wins, on just the lists where they clash. So nothing passes
-  an unknown ad that's pinned mid-page, and a seldom-clicked one holds back most moves across it. If
-  that's unwanted, rule 7 has to leave out pinned items.
+None.
 
 ## Rules that must always hold
 1. Every impression and click that I record is counted exactly, and a list that's refused changes
@@ -24,10 +20,12 @@
      average, and only a lead that's smaller than those moves can be lost.
    - With any smoothing, the same clicks from the same impressions are never worth more at a
      position that's examined more.
-6. An item that links a new position on below a group changes the other items' chances only through
-   the average that smoothing uses, however lucky its clicks were.
+6. When an item links a new position on below a group, however lucky its clicks were, items that
+   weren't shown at that position have their chances changed only through the average that smoothing
+   uses. Impressions at that position do count once it's linked.
 7. The safe list has exactly the items that I gave, and two of them change order only if the one that
-   goes ahead is clearly better than the other.
+   goes ahead is clearly better than the other. That covers pinned items too: two items that change
+   places across a pin also change order with the pinned one.
 8. Asking about two items the other way round names the same winner, or the same lack of one.
 9. An item with fewer than two clicks is never clearly better than another.
 10. An item at a pinned position comes back at that position, whether it's known or not.

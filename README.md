@@ -92,7 +92,8 @@ someone with that query. The fit alternately estimates the appeals and the posit
   order with the pinned item too. That needs a clear lead, like any change of order: an item that ends
   up ahead of the pinned one has to be clearly better than it, and one that ends up behind, clearly
   worse. So nothing crosses an unknown pinned item, and the items on each side are improved
-  separately. Pins at the very top or bottom hold nothing back.
+  separately. Pins at the very top or bottom hold nothing back. If you don't mind what passes an ad,
+  leave it out of the list, and put it back afterwards.
 - **Groups.** An item that was clicked at two positions for one query links them, and a group is
   what chains of links connect. Never compare numbers from different groups.
 - **Scale.** Clicks only show examination × appeal, so the curve takes each group's most
@@ -176,9 +177,9 @@ users and worked examples:
   score.
 - That with smoothing off the more attractive item leads wherever it was shown, and how far smoothing
   can hold it back (rule 5 of NOTES.md).
-- That a lucky click which links a new position below a group changes other items' chances only
-  through smoothing (rule 6). The tests cover items that weren't shown at the new position. One that
-  was shown there too can lose chance, and its place in a ranking (see REVIEWS.md).
+- That a lucky click which links a new position below a group changes the chances of items that
+  weren't shown there only through smoothing (rule 6). An item that was shown there can lose chance,
+  and its place in a ranking, since those impressions then count.
 - That equal appeals come out close enough to tie, and then go by name.
 - The values of the standard errors and the ranges, and which items count as clearly better.
 - That the safe list makes just the moves that NOTES.md describes, with pins or without. So it isn't

@@ -24,6 +24,20 @@ test "one lucky click on a hat, at a new position, leaves the boots as they were
   expect names == ["suede", "red"] and are_near(chances, [0.8, 0.4], 0.001)
 }
 
+test "impressions at a position count once it's linked" {
+  var log = ClickLog()
+  record_many(edit log, "boots", 100, [("red", 45)])
+  record_many(edit log, "boots", 10, [("blue", 5)])
+  record_many(edit log, "boots", 1000, [("ad", 0), ("blue", 0)])
+  record_many(edit log, "hats", 1000, [("cap", 10)])
+  before = ranked_boots(log, unsmoothed)
+  expect before.0 == ["blue", "red", "ad"] and are_near(before.1, [0.5, 0.45, 0.0], 1e-9)
+
+  log.record("hats", ["fez", "cap"], [2])
+  after = ranked_boots(log, unsmoothed)
+  expect after.0 == ["red", "blue", "ad"] and are_near(after.1, [0.45, 0.4, 0.0], 5e-5)
+}
+
 test "one lucky click above two boots doesn't put the one with more clicks first" {
   var log = ClickLog()
   record_many(edit log, "boots", 10_000, [("ad", 0), ("red", 4000), ("suede", 2000)])
