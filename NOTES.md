@@ -30,6 +30,8 @@ None.
 9. An item with fewer than two clicks is never clearly better than another.
 10. An item at a pinned position comes back at that position, whether it's known or not.
 11. With no position of the list pinned, the safe list is just what it is without pins.
+12. No item is clearly better than another on the strength of a lead whose caution × doubt is over
+    1.2. So that rounding can't decide a tie, up to a billionth more is allowed.
 
 ## Other rules
 - Smoothing is 5 by default, though it can hold back a lead that rests on a few looks (rule 5).
@@ -64,7 +66,8 @@ None.
 - In a group where both were shown, even one of a single position, A leads B if a is above 0 and
   `ln((a / A's looks) / (b / B's looks)) > caution × √(1/a + 1/b + doubt²)`. Here a is A's clicks
   there less one, and b is B's plus one. Smoothing plays no part. So that rounding can't decide a
-  tie, the left side has to be ahead by more than a billionth.
+  tie, the left side has to be ahead by more than a billionth. That same doubt also has to be within
+  rule 12's limit, or there's no lead in that group.
 - Two items are unknown if either was never shown for the query, and not comparable if they share no
   group. One is clearly better if it leads in some group and the other leads in none. Otherwise
   they're too close to call, as a known item is against itself.

@@ -30,6 +30,16 @@ pub fn Model.compare_items(
   // One click is never enough.
   claim if result is :clearly_better(winner) { @log.counts(query, winner).clicks >= 2 }
 
+  // However large a lead is, it can't make up for too much doubt.
+  claim if result is :clearly_better(winner) {
+    loser = if winner == first { second } else { first }
+    any group, standing in @standings(query, winner) {
+      @standings(query, loser).get(group) is some(other)
+        and @leads(standing, other, caution)
+        and @has_little_doubt(standing, other, caution)
+    }
+  }
+
   // The safe list asks `beats` directly.
   claim (result is :clearly_better(winner) and winner == first)
     == @beats(@standings(query, first), @standings(query, second), caution)
@@ -155,4 +165,9 @@ fn Model.standing(
 
 spec fn Model.was_shown(self, query: Str, item: Str) -> Bool {
   any position: Int { @log.counts_at(query, item, position).impressions > 0 }
+}
+
+spec fn Model.has_little_doubt(self, a: Standing, b: Standing, caution: Caution) -> Bool {
+  doubt = @doubts.variance(contrast(a.shares, b.shares)).sqrt()
+  caution == 0.0 or doubt == 0.0 or caution * doubt <= 1.2 + 1e-9
 }

@@ -1,7 +1,7 @@
 // A lead counts only if caution × doubt is at most 1.2.
 
 import relevance { ClickLog, Model }
-import ../model/helpers { are_near, record_many }
+import ../model/helpers { are_near, record_at, record_many }
 
 // The boots never change places, so only the cap links their positions. Each pair is the cap's
 // impressions and clicks.
@@ -20,4 +20,30 @@ test "one click on a hat doesn't reorder the boots, unless there's less caution"
   expect model.safe_list("boots", ["red", "blue"], caution: each(0.0, 1.0)) == ["blue", "red"]
   expect model.compare_positions(2, 1) is some(range)
     and are_near([range.ratio, range.low, range.high], [0.01, 0.0012, 0.0815], 5e-5)
+}
+
+type Clicks = Int where 1 <= it <= 12
+type Gap = Int where 1 <= it <= 40
+
+// Each link goes this far down from the end of the last, and has these clicks at its two ends.
+type Chain = List<(Gap, Clicks, Clicks)> where 1 <= it.size <= 4
+
+test "a huge lead across any chain of links is clear just when its doubt is within the limit" (
+  chain: Chain,
+) {
+  var log = ClickLog(), position = 1, variance = 0.0
+  for at, (gap, upper, lower) in chain {
+    record_at(edit log, "link {at}", "item", position, times: upper, clicks: upper)
+    position += gap
+    record_at(edit log, "link {at}", "item", position, times: 10 * lower, clicks: lower)
+    variance += 1.0 / F64(upper) + 1.0 / F64(lower)
+  }
+
+  record_at(edit log, "boots", "red", position: 1, times: 200, clicks: 50)
+  record_at(edit log, "boots", "blue", position, times: 100, clicks: 100)
+  model = Model.fit(log)
+  for caution in [0.0, 0.5, 1.0, 1.5, 2.0, 3.0] {
+    expect model.compare_items("boots", "red", "blue", caution)
+      == if caution * variance.sqrt() <= 1.2 + 1e-9 { :clearly_better("blue") } else { :too_close }
+  }
 }

@@ -268,6 +268,7 @@ fn PlainGroup.leads(self, first: [Showing], second: [Showing], caution: F64) -> 
       - @looks(second.filter(row => row.position == position)) / @looks(second)
   })
 
+  if caution * variance.sqrt() > 1.2 + 1e-9 { return false }
   ((a / @looks(first)) / (b / @looks(second))).ln()
     > caution * (1.0 / a + 1.0 / b + variance).sqrt() + 1e-9
 }
