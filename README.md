@@ -83,9 +83,14 @@ is 1, and a position that the list doesn't have pins nothing.
 A click is taken to need two independent things: the position is examined, and the item appeals to
 someone with that query. The fit alternately estimates the appeals and the position curve.
 
-- **Ranges and verdicts are approximate where clicks are few.** They rest on standard errors, which
-  describe large counts well and small ones only roughly. So a clear lead can now and then be luck.
-  NOTES.md has the formulas. Smoothing plays no part in them.
+- **A range that rests on a click or two often misses the truth.** Ranges and verdicts go by standard
+  errors, which describe large counts well and small ones badly. In simulated shops with only five
+  swapped lists, more than half of the ranges missed.
+- **A lead counts only if caution × doubt is at most 1.2,** however large the lead is. The doubt is
+  the standard error in the logarithm of the ratio of the two items' looks, so by default it can be
+  up to 0.6. That keeps one lucky click from reordering a safe list, and loses some good moves too.
+  A clear lead can still now and then be luck. NOTES.md has the formulas. Smoothing plays no part in
+  them.
 - **The safe list only passes neighbors.** An item stops under the first that it isn't clearly better
   than, such as an unknown one, even if there are worse ones further up.
 - **A pin in mid-page can hold items back.** Unpinned items change places across a pin, and so change
@@ -160,6 +165,8 @@ estimates are accurate, or which items count as clearly better. Those are only t
 - **Verdicts.** Asking the other way round gives the same verdict. A winner is one of the two items,
   and has at least two clicks for the query. The verdict is unknown exactly when either was never
   shown, and otherwise not comparable exactly when they share no group.
+- **The limit on doubt.** A winner has a lead in some group where caution × doubt is at most 1.2, or a
+  billionth more. Working out that doubt is only tested.
 - **Ranges.** Two positions get numbers exactly when they're comparable, and those are finite and
   not negative.
 

@@ -115,8 +115,12 @@ pub fn contrast(first: [Share], second: [Share]) -> List<F64> {
 // The square of the doubt in a weighted sum of one group's levels. The weights go from position 1
 // down, as far as they need to, and add up to 0.
 pub fn Doubts.variance(self, weights: [F64]) -> F64 {
+  claim identical(result, @variance_limit(weights)) or 0.0 <= result < @variance_limit(weights)
+
+  limit = @variance_limit(weights)
+
   // If the solver ran out of steps, its answer would be too sure.
-  @whole?.variance(weights) else @variance_limit(weights)
+  if @whole?.variance(weights) is some(found) and found < limit { found } else { limit }
 }
 
 // It's quick, and never less than the variance, since leaving links out can only add doubt.

@@ -13,6 +13,10 @@ type Standings = Map<Size, Standing>
 // An exact tie can come out either way by rounding, so a lead has to clear its margin by this much.
 const least_lead = 1e-9
 
+// The most that caution × doubt can be in a lead. A larger doubt rests on so few clicks that it
+// understates their luck. The billionth keeps rounding from deciding a tie.
+const doubt_limit = 1.2 + 1e-9
+
 pub fn Model.compare_items(
   self,
   query: Str,
@@ -62,6 +66,8 @@ fn Model.leads_somewhere(self, a: Standings, b: Standings, caution: Caution) -> 
 }
 
 fn Model.leads(self, a: Standing, b: Standing, caution: Caution) -> Bool {
+  claim if result { a.counts.clicks >= 2 and @has_little_doubt(a, b, caution) }
+
   if a.counts.clicks < 2 { return false }
 
   // The leader gives up a click and the other gains one, so that no one click can decide.
@@ -73,8 +79,17 @@ fn Model.leads(self, a: Standing, b: Standing, caution: Caution) -> Bool {
   // The exact doubt can be slow to find, and seldom decides, so its limits are tried first.
   if not (lead > margin_for(caution, luck)) { return false }
   weights = contrast(a.shares, b.shares)
-  lead > margin_for(caution, luck + @doubts.variance_limit(weights))
-    or lead > margin_for(caution, luck + @doubts.variance(weights))
+  proof margins_grow_with_variance(
+    caution,
+    @doubts.variance(weights),
+    @doubts.variance_limit(weights),
+  )
+  is_clear(lead, luck, @doubts.variance_limit(weights), caution)
+    or is_clear(lead, luck, @doubts.variance(weights), caution)
+}
+
+fn is_clear(lead: F64, luck: F64, variance: F64, caution: Caution) -> Bool {
+  margin_for(caution, variance) <= doubt_limit and lead > margin_for(caution, luck + variance)
 }
 
 fn Model.standings(self, query: Str, item: Str) -> Standings {
@@ -170,4 +185,8 @@ spec fn Model.was_shown(self, query: Str, item: Str) -> Bool {
 spec fn Model.has_little_doubt(self, a: Standing, b: Standing, caution: Caution) -> Bool {
   doubt = @doubts.variance(contrast(a.shares, b.shares)).sqrt()
   caution == 0.0 or doubt == 0.0 or caution * doubt <= 1.2 + 1e-9
+}
+
+proof fn margins_grow_with_variance(caution: Caution, less: F64, more: F64) {
+  claim if 0.0 <= less <= more { margin_for(caution, less) <= margin_for(caution, more) }
 }

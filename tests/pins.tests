@@ -6,10 +6,13 @@ fn served(items: Str, pinned: [Int]) -> Text {
   Model.fit(graded_log()).safe_list("q", items.words().list(), pinned: pinned).join(" ")
 }
 
-test "a pinned ad doesn't sink" {
+test "a pinned ad doesn't sink, even with so little caution that it would" {
   model = Model.fit(weak_link_log())
-  expect model.safe_list("boots", ["ad", "red", "suede"], pinned: []) == ["suede", "red", "ad"]
-  expect model.safe_list("boots", ["ad", "red", "suede"], pinned: [1]) == ["ad", "suede", "red"]
+  items = ["ad", "red", "suede"]
+  expect model.safe_list("boots", items, pinned: []) == ["ad", "suede", "red"]
+  expect model.safe_list("boots", items, pinned: [1]) == ["ad", "suede", "red"]
+  expect model.safe_list("boots", items, caution: 0.5, pinned: []) == ["suede", "red", "ad"]
+  expect model.safe_list("boots", items, caution: 0.5, pinned: [1]) == ["ad", "suede", "red"]
 }
 
 test "the other items share the positions that are left" {

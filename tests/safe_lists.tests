@@ -25,9 +25,9 @@ test "any list is accepted, for any query" {
   expect model.safe_list("hats", ["red", "blue"]) == ["red", "blue"]
 }
 
-test "a weak link elsewhere doesn't hold an item back" {
+test "a weak link holds back only the moves across it" {
   expect Model.fit(weak_link_log()).safe_list("boots", ["ad", "red", "suede"])
-    == ["suede", "red", "ad"]
+    == ["ad", "suede", "red"]
 }
 
 test "a list that was never reordered comes back as it was" {

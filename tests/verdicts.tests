@@ -92,6 +92,9 @@ test "a link between distant positions counts like any other" {
   record_at(edit log, "link", "a", far, times: 100, clicks: 10)
   record_at(edit log, "q", "x", far, times: 100, clicks: 31)
   record_at(edit log, "q", "y", position: 1, times: 100, clicks: 19)
-  limit = (6.0).ln() / (1.0 / 30.0 + 1.0 / 20.0 + 1.0 / 40.0 + 1.0 / 10.0).sqrt()
-  expect_clear_up_to(Model.fit(log), "q", "x", "y", limit)
+  record_at(edit log, "q", "z", position: 1, times: 100, clicks: 39)
+  model = Model.fit(log)
+  variance = 1.0 / 40.0 + 1.0 / 10.0
+  expect_clear_up_to(model, "q", "x", "y", 1.2 / variance.sqrt())
+  expect_clear_up_to(model, "q", "x", "z", (3.0).ln() / (1.0 / 30.0 + 1.0 / 40.0 + variance).sqrt())
 }
