@@ -2,14 +2,11 @@
 
 import random
 import relevance { ClickLog, Model }
+import ./support/traffic { check }
 
 const list_count = 200_000
 const query_count = 20_000
 const list_size = 10
-
-fn check(holds: Bool, rule: Str) {
-  if not holds { panic("broken: {rule}") }
-}
 
 fn main() {
   var log = ClickLog(), rng = random.new(1), clicks = 0

@@ -4,16 +4,11 @@
 
 import random
 import relevance { ClickLog, Model }
+import ./support/traffic { check, names }
 
 const query_count = 100_000
 const page_size = 10
 const long_size = 10_000
-
-fn check(holds: Bool, rule: Str) {
-  if not holds { panic("broken: {rule}") }
-}
-
-fn names(order: [Int]) -> List<Text> { order.map(item => "{item}") }
 
 fn record_search(
   edit log: ClickLog,

@@ -1,0 +1,63 @@
+// Kinds of traffic for the scripts to mix, and ways to time a model. Items are numbered from 0.
+
+import random
+import relevance { ClickLog, Model }
+
+// What's timed takes about a second at most, so this leaves room for a slow or busy machine.
+pub const a_few_seconds = 10s
+
+pub type Traffic { pub readonly log: ClickLog, rng: random.Rng }
+
+pub fn Traffic.new() -> Traffic { Traffic { log: ClickLog(), rng: random.new(1) } }
+
+// `chance` is given an item and its position.
+fn Traffic.show(edit self, query: Str, order: [Int], chance: fn(Int, Int) -> F64) {
+  var clicked = List<Int>()
+  for at, item in order {
+    if @rng.chance(chance(item, at + 1)) { clicked.push(at + 1) }
+  }
+
+  @log.record(query, names(order), clicked)
+}
+
+pub fn Traffic.add_unclicked(edit self, query: Str, order: [Int]) {
+  @log.record(query, names(order), [])
+}
+
+// Each list is in a fresh order, and an item's last digit gives its chance wherever it is.
+pub fn Traffic.add_shuffled(edit self, queries: Size, items: Size, times: Size) {
+  var order = plain_order(items)
+  for query in 0..queries {
+    for _ in 0..times {
+      @rng.shuffle(edit order)
+      @show("{query}", order, (item, _) => F64(item % 10) / 10.0)
+    }
+  }
+}
+
+// Asks for a safe list of ten, for the shuffled queries in turn.
+pub fn serve(model: Model, queries: Size, calls: Size, deadline: Deadline) -> List<List<Text>> {
+  List.filled_by(calls, call => {
+    list = model.safe_list("{call % queries}", ["9", "0", "8", "1", "7", "2", "6", "3", "5", "4"])
+    deadline.check()
+    list
+  })
+}
+
+pub type Deadline { job: Text, limit: Duration, started: MonotonicTime }
+
+pub fn Deadline.new(job: Str, limit: Duration = a_few_seconds) -> Deadline {
+  Deadline { job, limit, started: Clock.monotonic() }
+}
+
+pub fn Deadline.elapsed(self) -> Duration { Clock.monotonic() - @started }
+
+pub fn Deadline.check(self) { check(@elapsed() < @limit, "{@job}, in under {@limit}") }
+
+pub fn check(holds: Bool, rule: Str) {
+  if not holds { panic("broken: {rule}") }
+}
+
+pub fn plain_order(items: Size) -> List<Int> { List.filled_by(items, item => Int(item)) }
+
+pub fn names(order: [Int]) -> List<Text> { order.map(item => "{item}") }
