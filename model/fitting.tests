@@ -1,3 +1,4 @@
+import random
 import ./helpers { are_near, record_many }
 
 // The top two positions are swapped now and then, and the third never changes.
@@ -61,4 +62,53 @@ test "a chain of near ties doesn't carry an item above one that's clearly better
   })
 
   expect best_first(estimates).map(estimate => estimate.item) == ["b", "c", "a"]
+}
+
+fn record_shuffled(
+  edit log: ClickLog,
+  edit rng: random.Rng,
+  query: Str,
+  size: Size,
+  click_chance: F64,
+) {
+  var items = List.filled_by(size, item => "{item}")
+  rng.shuffle(edit items)
+  log.record(query, items, List.filled_by(size, at => at + 1).filter(_ => rng.chance(click_chance)))
+}
+
+// Answers come from the doubts, so the very same doubts also mean the same speed and rounding.
+fn expect_unclicked_lists_change_nothing(seed: u32, size: Size) {
+  var log = ClickLog(), rng = random.new(seed)
+  for _ in 0..8 {
+    record_shuffled(edit log, edit rng, "boots", size, click_chance: 0.5)
+  }
+
+  before = Model.fit(log)
+
+  for _ in 0..rng.below(3) {
+    record_shuffled(edit log, edit rng, "show all", rng.below(3000), click_chance: 0.0)
+  }
+
+  for query in 0..rng.below(2000) { log.record("{query}", ["a", "b"], []) }
+  after = Model.fit(log)
+
+  expect after.doubts == before.doubts
+  expect after.levels[..size] == before.levels and after.group_tops[..size] == before.group_tops
+  items = List.filled_by(min(size, 10), item => "{item}")
+  for caution in [0.0, 0.5, 2.0] {
+    expect after.safe_list("boots", items, caution) == before.safe_list("boots", items, caution)
+  }
+}
+
+type ListSize = Int where 1 <= it <= 100
+
+test "lists for queries with no clicks change nothing that other verdicts rest on" (
+  seed: u32,
+  size: ListSize,
+) {
+  expect_unclicked_lists_change_nothing(seed, size)
+}
+
+test "nor do they where lists are so long that doubts need the solver" {
+  expect_unclicked_lists_change_nothing(each(1, 2, 3), size: 2000)
 }
