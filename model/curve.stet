@@ -64,12 +64,32 @@ pub fn estimate_curve(log: ClickLog, groups: [Size], max_rounds: Size) -> Curve 
     result.exposures.size == groups.size and result.levels.size == groups.size
   }
 
+  // Positions below the last link are left out, and so are queries that have no clicks. Lists for
+  // those queries then can't change how any answer is found, or how it rounds.
   var items = shared_items(log, groups)
-  levels = fit_levels(edit items, groups, max_rounds)
-  max_span = affordable_span(items, groups.size)
-  var doubts = Doubts(items, levels, groups, max_span)
-  doubts.prepare_for(log.queries.size, groups)
+  linked = groups[..last_linked_position(groups)]
+  var levels = fit_levels(edit items, linked, max_rounds)
+  max_span = affordable_span(items, linked.size)
+  var doubts = Doubts(items, levels, linked, max_span)
+  doubts.prepare_for(clicked_query_count(log), linked)
+
+  levels.grow_to(groups.size, 0.0)
   Curve { exposures: exposures(levels, groups) else fail NotSettled { max_rounds }, doubts, levels }
+}
+
+fn last_linked_position(groups: [Size]) -> Size {
+  var last: Size = 0
+  for index, top in groups {
+    if top != index + 1 { last = index + 1 }
+  }
+
+  last
+}
+
+fn clicked_query_count(log: ClickLog) -> Size {
+  log.queries.count((_, items) => {
+    items.any((_, placements) => placements.any((_, counts) => counts.clicks > 0))
+  })
 }
 
 // Returns none if a level has run off to infinity or isn't a number. No log is known to do that,

@@ -117,7 +117,9 @@ pub fn contrast(first: [Share], second: [Share]) -> List<F64> {
 pub fn Doubts.variance(self, weights: [F64]) -> F64 {
   claim identical(result, @variance_limit(weights)) or 0.0 <= result < @variance_limit(weights)
 
+  // A limit of 0 also covers the positions below the last link, which the solver doesn't have.
   limit = @variance_limit(weights)
+  if limit == 0.0 { return limit }
 
   // If the solver ran out of steps, its answer would be too sure.
   if @whole?.variance(weights) is some(found) and found < limit { found } else { limit }

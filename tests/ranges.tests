@@ -1,3 +1,4 @@
+import random
 import relevance { ClickLog, Model, Range }
 import ../model/helpers { are_near, record_at, record_many }
 import ./logs { boots_log, fixed_order_log, steep_log, weak_link_log }
@@ -43,6 +44,16 @@ test "positions that aren't comparable get no numbers" {
 test "a position is examined just as often as itself, at any caution" {
   expect Model.fit(fixed_order_log()).compare_positions(2, 2, each(0.0, 2.0, F64.infinity()))
     == Range { ratio: 1.0, low: 1.0, high: 1.0 }
+}
+
+test "a position below the last link has no doubt, even where others need the solver" {
+  var log = ClickLog(), rng = random.new(1), items = List.filled_by(2000, item => "{item}")
+  for _ in 0..5 {
+    rng.shuffle(edit items)
+    log.record("q", items + ["last"], List.filled_by(2001, at => at + 1))
+  }
+
+  expect Model.fit(log).compare_positions(2001, 2001) == Range { ratio: 1.0, low: 1.0, high: 1.0 }
 }
 
 type Clicks = Int where 1 <= it <= 50
