@@ -1,7 +1,7 @@
 // Particular logs that have to be quick.
 
 import relevance { Model }
-import ./support/traffic { Deadline, Traffic, check, plain_order, serve }
+import ./support/traffic { Deadline, Traffic, check, draw_curve, plain_order, serve }
 
 fn serve_beside_a_crawler() {
   var shop = Traffic()
@@ -16,4 +16,15 @@ fn serve_beside_a_crawler() {
   check(serve(crawled, queries: 100, calls: 10_000, deadline) == lists, "the lists are the same")
 }
 
-fn main() { serve_beside_a_crawler() }
+fn draw_the_curve_after_a_promotion() {
+  var shop = Traffic(), order = plain_order(3000)
+  shop.add_browse_page(items: 3000)
+  promoted = order.remove(99)
+  shop.add_unclicked("browse", [promoted] + order)
+  draw_curve(shop.log, Deadline("3,000 ranges after one promotion"))
+}
+
+fn main() {
+  serve_beside_a_crawler()
+  draw_the_curve_after_a_promotion()
+}

@@ -35,6 +35,28 @@ pub fn Traffic.add_shuffled(edit self, queries: Size, items: Size, times: Size) 
   }
 }
 
+// One query's list is shown 100 times, and no item ever moves more than one place.
+pub fn Traffic.add_browse_page(edit self, items: Size) {
+  for time in 0..100 {
+    var order = plain_order(items)
+    for at in time % 2..items - 1 by 2 {
+      if @rng.chance(0.5) { order.swap(at, at + 1) }
+    }
+
+    @show("browse", order, (_, _) => 0.5)
+  }
+}
+
+// Fits a log, and asks for every position's range against the top.
+pub fn draw_curve(log: ClickLog, deadline: Deadline) {
+  model = Model.fit(log)
+  for position in 2..=log.positions.size {
+    range = model.compare_positions(position, 1) else panic("every position is linked")
+    check(0.0 < range.low < range.ratio < range.high, "a range has some doubt, and a finite one")
+    deadline.check()
+  }
+}
+
 // Asks for a safe list of ten, for the shuffled queries in turn.
 pub fn serve(model: Model, queries: Size, calls: Size, deadline: Deadline) -> List<List<Text>> {
   List.filled_by(calls, call => {
