@@ -8,13 +8,13 @@
 // The fit puts no prior or cap on the appeals. Either would make rarely shown items look more alike
 // than they are, and the curve would then take the credit for good items being shown first.
 
-part doubt
+part doubt, links
 
 import math { dot }
 import ./chance { Chance, Ratio, ratio_of }
 import ./click_log { ClickLog }
 import ./linear
-import ./network { Folded, Network }
+import ./network { Folded, Network, fold_cost }
 
 // The estimates were still moving after this many rounds.
 pub data NotSettled { max_rounds: Size }
@@ -44,7 +44,19 @@ data Cell { index: Size, impressions: F64, clicks: F64, expected: F64 = 0.0 }
 
 // An item that was clicked, with its cells at two or more positions of one group. No other item
 // says anything about the curve, since some appeal explains its clicks whatever the curve is.
-data SharedItem { cells: List<Cell>, clicks: F64 }
+data SharedItem {
+  // From the top position down.
+  cells: List<Cell>,
+  clicks: F64,
+  // Which of the cells expects the most clicks.
+  busiest: Size = 0,
+}
+
+fn SharedItem.new(take cells: List<Cell>) -> SharedItem {
+  cells.sort_by_int(cell => cell.index)
+  clicks = cells.sum(cell => cell.clicks)
+  SharedItem { cells, clicks }
+}
 
 // How often a position is examined. Clicks only show the product of examination and appeal, so
 // that's only known next to another position of its group.
@@ -69,7 +81,7 @@ pub fn estimate_curve(log: ClickLog, groups: [Size], max_rounds: Size) -> Curve 
   var items = shared_items(log, groups)
   linked = groups[..last_linked_position(groups)]
   var levels = fit_levels(edit items, linked, max_rounds)
-  max_span = affordable_span(items, linked.size)
+  max_span = span_for_doubts(items, linked.size)
   var doubts = Doubts(items, levels, linked, max_span)
   doubts.prepare_for(clicked_query_count(log), linked)
 
@@ -128,8 +140,9 @@ fn shared_items(log: ClickLog, groups: [Size]) -> List<SharedItem> {
       })
 
       for _, cells in all_cells.group_by(cell => groups[cell.index]) {
-        clicks = cells.sum(cell => cell.clicks)
-        if cells.size >= 2 and clicks > 0.0 { shared_items.push(SharedItem { cells, clicks }) }
+        if cells.size >= 2 and cells.any(cell => cell.clicks > 0.0) {
+          shared_items.push(SharedItem(cells))
+        }
       }
     }
   }
@@ -161,7 +174,6 @@ fn fit_levels(edit items: List<SharedItem>, groups: [Size], max_rounds: Size) ->
 }
 
 // The first half of a round: gives the item the appeal that explains its clicks under this curve.
-// The cell that expects the most clicks is moved to the front.
 fn SharedItem.fit_appeal(edit self, levels: [F64]) {
   var highest = -F64.infinity()
   for cell in @cells { highest = max(highest, levels[cell.index]) }
@@ -171,8 +183,7 @@ fn SharedItem.fit_appeal(edit self, levels: [F64]) {
 
   appeal = @clicks / @cells.sum(cell => cell.expected)
   for edit cell in @cells { cell.expected *= appeal }
-  busiest = @cells.find_max_by(cell => cell.expected) else panic("a shared item has cells")
-  @cells.swap(0, busiest)
+  @busiest = @cells.find_max_by(cell => cell.expected) else panic("a shared item has cells")
 }
 
 // The second half: finds the change in levels that gives each position the clicks that it had.
@@ -180,15 +191,16 @@ fn SharedItem.fit_appeal(edit self, levels: [F64]) {
 // This is Newton's method, which allows for how the appeals will follow. Holding them still is
 // simpler, but where one list in a million is swapped, that takes millions of rounds.
 //
-// What an item's other cells gain, its first cell loses. Working the first out from the others
+// What an item's other cells gain, its busiest cell loses. Working that one out from the others
 // keeps its rounding errors from swamping a few swaps.
 fn curve_step(items: [SharedItem], groups: [Size]) -> Step {
   var surplus = List.filled(groups.size, 0.0)
   for item in items {
-    first = item.cells[0].index
-    for cell in item.cells[1..] {
+    busiest = item.cells[item.busiest].index
+    for cell in item.cells {
+      if cell.index == busiest { continue }
       surplus[cell.index] += cell.clicks - cell.expected
-      surplus[first] -= cell.clicks - cell.expected
+      surplus[busiest] -= cell.clicks - cell.expected
     }
   }
 
@@ -201,10 +213,11 @@ fn curve_step(items: [SharedItem], groups: [Size]) -> Step {
 fn solver_scales(items: [SharedItem], groups: [Size]) -> List<F64> {
   var weights = List.filled(groups.size, 0.0)
   for item in items {
-    first = item.cells[0].index
-    for cell in item.cells[1..] {
+    busiest = item.cells[item.busiest].index
+    for cell in item.cells {
+      if cell.index == busiest { continue }
       weights[cell.index] += cell.expected
-      weights[first] += cell.expected
+      weights[busiest] += cell.expected
     }
   }
 
@@ -221,13 +234,14 @@ fn solver_scales(items: [SharedItem], groups: [Size]) -> List<F64> {
 fn clicks_gained(items: [SharedItem], step: [F64]) -> List<F64> {
   var gains = List.filled(step.size, 0.0)
   for item in items {
-    first = item.cells[0].index
-    others = item.cells[1..]
-    mean_rise = others.sum(cell => cell.expected * (step[cell.index] - step[first])) / item.clicks
-    for cell in others {
-      gain = cell.expected * (step[cell.index] - step[first] - mean_rise)
+    busiest = item.cells[item.busiest].index
+    mean_rise =
+      item.cells.sum(cell => cell.expected * (step[cell.index] - step[busiest])) / item.clicks
+    for cell in item.cells {
+      if cell.index == busiest { continue }
+      gain = cell.expected * (step[cell.index] - step[busiest] - mean_rise)
       gains[cell.index] += gain
-      gains[first] -= gain
+      gains[busiest] -= gain
     }
   }
 

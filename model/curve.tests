@@ -56,7 +56,7 @@ fn exact_item(curve: [F64], appeal: F64, rows: [(Size, F64)]) -> SharedItem {
     clicks: impressions * curve[index] * appeal,
   })
 
-  SharedItem { cells, clicks: cells.sum(cell => cell.clicks) }
+  SharedItem(cells)
 }
 
 // Fits positions that are all in one group, and returns their examination relative to the first.
@@ -101,11 +101,6 @@ fn wild_cell(edit rng: random.Rng, index: Size, least_clicks: F64, digits: F64 =
   Cell { index, impressions, clicks }
 }
 
-fn item_of(take cells: List<Cell>) -> SharedItem {
-  clicks = cells.sum(cell => cell.clicks)
-  SharedItem { cells, clicks }
-}
-
 // An item at any few positions, which was clicked at one of them at least.
 fn wild_item(
   edit rng: random.Rng,
@@ -115,7 +110,7 @@ fn wild_item(
 ) -> SharedItem {
   indexes =
     rng.sample(List.filled_by(position_count, index => index), 2 + rng.below(most_cells - 1))
-  item_of(
+  SharedItem(
     indexes.map(
       index => wild_cell(edit rng, index, if index == indexes[0] { 1.0 } else { 0.0 }, digits)
     )
@@ -143,7 +138,7 @@ test "wild and contradictory counts settle where each position has the clicks it
   var rng = random.new(seed), items = List<SharedItem>()
   position_count = 2 + rng.below(8)
   for index in 1..position_count {
-    items.push(item_of([
+    items.push(SharedItem([
       wild_cell(edit rng, rng.below(index), 1.0),
       wild_cell(edit rng, index, 1.0),
     ]))
@@ -159,7 +154,7 @@ test "wild and contradictory counts settle where each position has the clicks it
 test "a chain of a hundred wild links settles" {
   var rng = random.new(each(0..10)), items = List<SharedItem>()
   for index in 1..100 {
-    items.push(item_of([
+    items.push(SharedItem([
       wild_cell(edit rng, index - 1, 1.0, digits: 7.0),
       wild_cell(edit rng, index, 1.0, digits: 7.0),
     ]))
@@ -175,7 +170,7 @@ test "a chain of a hundred wild links settles" {
 test "a chain of a hundred links with counts of up to a billion settles" {
   var rng = random.new(1882), items = List<SharedItem>()
   for index in 1..100 {
-    items.push(item_of([wild_cell(edit rng, index - 1, 1.0), wild_cell(edit rng, index, 1.0)]))
+    items.push(SharedItem([wild_cell(edit rng, index - 1, 1.0), wild_cell(edit rng, index, 1.0)]))
   }
 
   for _ in 0..rng.below(6) { items.push(wild_item(edit rng, 100, most_cells: 4)) }
@@ -193,7 +188,7 @@ fn contradictory_ring(edit rng: random.Rng, position_count: Size) -> List<Shared
   for index in 0..position_count {
     clicks = weakest + if weak_links.has(index) { 0.0 } else { (busiest * rng.float()).ceil() }
     impressions = (clicks * steepest.pow(rng.float())).ceil()
-    items.push(item_of([
+    items.push(SharedItem([
       Cell { index, impressions: clicks, clicks },
       Cell { index: (index + 1) % position_count, impressions, clicks },
     ]))
@@ -219,8 +214,8 @@ expect "{NotSettled { max_rounds: 3 }}"
 fn expect_same_variances(edit rng: random.Rng, take items: List<SharedItem>, position_count: Size) {
   groups = List.filled(position_count, Size(1))
   levels = fit_levels(edit items, groups, 200)
-  all = Doubts(items, levels, groups, max_span: F64(position_count))
-  split = Doubts(items, levels, groups, max_span: F64(rng.below(position_count)))
+  all = Doubts(items, levels, groups, max_span: position_count)
+  split = Doubts(items, levels, groups, max_span: rng.below(position_count))
   for _ in 0..10 {
     reach = 1 + rng.below(position_count)
     weights = contrast([Share { position: 1 + rng.below(reach) }], List.filled_by(2, _ => Share {
@@ -244,7 +239,7 @@ test "wide items count toward the doubt as others do, with wild counts" (seed: u
   var rng = random.new(seed), items = List<SharedItem>()
   position_count = 2 + rng.below(30)
   for index in 1..position_count {
-    items.push(item_of([
+    items.push(SharedItem([
       wild_cell(edit rng, rng.below(index), 1.0),
       wild_cell(edit rng, index, 1.0),
     ]))
@@ -283,15 +278,15 @@ test "the top positions have the same doubts if they're prepared for many querie
   groups = List.filled_by(4 + rng.below(20), index => Size(1 + index % 2))
   for index in 2..groups.size {
     above = index - 2 * (1 + rng.below(index / 2))
-    items.push(item_of([
+    items.push(SharedItem([
       wild_cell(edit rng, above, 1.0, digits: 6.0),
       wild_cell(edit rng, index, 1.0, digits: 6.0),
     ]))
   }
 
   levels = fit_levels(edit items, groups, 200)
-  all = Doubts(items, levels, groups, max_span: F64(groups.size))
-  var prepared = Doubts(items, levels, groups, max_span: 0.0)
+  all = Doubts(items, levels, groups, max_span: groups.size)
+  var prepared = Doubts(items, levels, groups, max_span: 0)
   prepared.prepare_for(100_000, groups)
   expect prepared.whole is some(whole) and whole.top.size == min(groups.size, page_size)
   for first in 1..=groups.size {

@@ -1,8 +1,5 @@
-// How sure the fitted curve is.
-//
-// With clicks as Poisson counts and every appeal free, a shared item links each two of its
-// positions. The link's strength is the product of the clicks that the two expect, over the item's
-// total. A doubt is the square root of a variance in the network of those links.
+// How sure the fitted curve is. A doubt is the square root of a variance in the network of the
+// shared items' links.
 
 part of curve
 
@@ -28,7 +25,7 @@ fn Doubts.new(
   take items: List<SharedItem>,
   levels: [F64],
   groups: [Size],
-  max_span: F64,
+  max_span: Int,
 ) -> Doubts {
   var network = Network(levels.size), has_wide_items = false
   for edit item in items {
@@ -43,30 +40,17 @@ fn Doubts.new(
   Doubts { folded: network.fold(), whole }
 }
 
-// Folding takes up to half the square of the longest link's span in steps, for each position. This
-// allows it some 128 steps for each cell, or else what a list of 25 needs.
-fn affordable_span(items: [SharedItem], position_count: Size) -> F64 {
-  cell_count = items.sum(item => item.cells.size)
-  max(ratio_of(256.0 * F64(cell_count), F64(position_count)).sqrt(), 24.0)
+// With all the links in the network, no question needs the solver. That's worth about as much time
+// as the rest of the fit, or a tenth of a second in any case. Just some of them are worth less.
+fn span_for_doubts(items: [SharedItem], position_count: Size) -> Int {
+  cells = cell_count(items)
+  span = affordable_span(items, position_count, steps: max(512.0 * cells, 2e8))
+  if span == position_count { return span }
+  affordable_span(items, position_count, steps: 128.0 * cells)
 }
 
-fn SharedItem.is_wide(self, max_span: F64) -> Bool {
-  var top = Int(@cells[0].index), bottom = top
-  for cell in @cells {
-    top = min(top, cell.index)
-    bottom = max(bottom, cell.index)
-  }
-
-  F64(bottom - top) > max_span or @cells.size > most_cells
-}
-
-fn SharedItem.add_links(self, edit network: Network) {
-  for at, cell in @cells {
-    share = cell.expected / @clicks
-    for other in @cells[..at] {
-      network.link(cell.index, other.index, share * other.expected)
-    }
-  }
+fn SharedItem.is_wide(self, max_span: Int) -> Bool {
+  @span() > max_span or @cells.size > most_cells
 }
 
 // `variance_limit` settles nearly every verdict, unless it's mainly wide items that link the top

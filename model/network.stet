@@ -4,7 +4,10 @@
 // two ends. Links then combine as conductors do: variances add along a chain, and strengths add
 // side by side.
 
-// Each position has the strengths of its links to those above it, the nearest first.
+import math { dot }
+
+// Each position has the strengths of its links to those below it, the nearest first. Folding never
+// lengthens such a row, so a far link costs its length, and not the square of that.
 pub type Network { rows: List<List<F64>> }
 
 pub fn Network.new(position_count: Size) -> Network {
@@ -14,7 +17,7 @@ pub fn Network.new(position_count: Size) -> Network {
 pub fn Network.link(edit self, a: Size, b: Size, strength: F64) {
   require a != b
 
-  edit row = @rows[max(a, b)]
+  edit row = @rows[min(a, b)]
   distance = (a - b).abs()
   if row.size < distance { row.grow_to(distance, 0.0) }
   row[distance - 1] += strength
@@ -23,35 +26,72 @@ pub fn Network.link(edit self, a: Size, b: Size, strength: F64) {
 // With a small step in the levels, each link moves clicks toward the end that rose more.
 pub fn Network.add_gains(self, step: [F64], edit gains: List<F64>) {
   for index, row in @rows {
+    var total = 0.0
     for at, strength in row {
-      gain = strength * (step[index] - step[index - 1 - at])
-      gains[index] += gain
-      gains[index - 1 - at] -= gain
+      gain = strength * (step[index] - step[index + 1 + at])
+      total += gain
+      gains[index + 1 + at] -= gain
     }
+
+    gains[index] += total
   }
 }
 
-// Each position's links as they are once all the positions below it have been taken out.
-pub type Folded { rows: List<List<F64>>, totals: List<F64> }
+// The links as they are when each position is taken out, after all those below it.
+pub type Folded {
+  // A position's strength in all, and the highest position that it's linked to.
+  totals: List<F64>,
+  highest: List<Size>,
+  // How much of each lower position's total is its link to this one, the nearest first.
+  shares: List<List<F64>>,
+}
 
 // Takes the positions out from the bottom up. Each is replaced by links among its neighbors that
 // say as much. Nothing is subtracted, so strong links can't swamp a weak one by rounding.
 pub fn Network.fold(take self) -> Folded {
-  var rows = take @rows, totals = List.filled(rows.size, 0.0)
+  var rows = take @rows
+  var totals = List.filled(rows.size, 0.0)
+  var highest: List<Size> = List.filled_by(rows.size, index => index)
+  var ending_at = List.filled(rows.size, List<Size>())
+  for index, row in rows { ending_at[index + row.size].push(index) }
+
+  // The positions above this one whose rows reach it.
+  var neighbors = List<Size>()
   for index in reverse 0..rows.size {
-    totals[index] = rows[index].sum()
-    row = copy rows[index]
-    for at, strength in row {
-      if strength == 0.0 { continue }
-      share = strength / totals[index]
-      further = row[at + 1..]
-      edit neighbor = rows[index - 1 - at]
-      if neighbor.size < further.size { neighbor.grow_to(further.size, 0.0) }
-      for gap, other in further { neighbor[gap] += share * other }
+    neighbors.extend(ending_at[index])
+    neighbors.retain(neighbor => neighbor != index)
+    for at, edit strength in rows[index] {
+      if strength > 0.0 { strength /= totals[index + 1 + at] }
+    }
+
+    shares = copy rows[index]
+    for neighbor in neighbors {
+      edit row = rows[neighbor]
+      at = index - neighbor - 1
+      row[at] += inherited(shares, row[at + 1..])
+      totals[index] += row[at]
+      if row[at] > 0.0 { highest[index] = min(highest[index], neighbor) }
     }
   }
 
-  Folded { rows, totals }
+  Folded { totals, highest, shares: rows }
+}
+
+// What a position takes over of the amounts that those below it have.
+fn inherited(shares: [F64], amounts: [F64]) -> F64 {
+  dot(shares.first_items(amounts.size), amounts.first_items(shares.size))
+}
+
+// About how many steps a fold takes, if each position's links reach this far below it.
+pub fn fold_cost(reaches: [Int]) -> F64 {
+  var ending_at = List.filled(reaches.size, 0.0), neighbors = 0.0, steps = 0.0
+  for index, reach in reaches {
+    steps += neighbors * neighbors / 2.0
+    ending_at[index + reach] += 1.0
+    neighbors += 1.0 - ending_at[index]
+  }
+
+  steps
 }
 
 // The variance of a weighted sum of the levels, whose weights add up to 0. They go from the top
@@ -62,16 +102,13 @@ pub fn Folded.variance(self, take weights: List<F64>) -> F64 {
   for index in reverse 0..weights.size {
     // The weights have all met, and so cancel. Links further up mustn't magnify what rounding left.
     if index == highest { break }
+    weights[index] += inherited(@shares[index], weights[index + 1..])
     weight = weights[index]
     if weight == 0.0 { continue }
     if @totals[index] == 0.0 { return F64.infinity() }
 
     variance += weight * weight / @totals[index]
-    for at, strength in @rows[index] {
-      weights[index - 1 - at] += weight * (strength / @totals[index])
-    }
-
-    highest = min(highest, index - @rows[index].size)
+    highest = min(highest, @highest[index])
   }
 
   variance

@@ -28,3 +28,16 @@ test "only positions that links connect have a finite variance" {
   expect pairs.variance([0.0, 0.0, 1.0, -1.0]) == F64.infinity()
   expect pairs.variance([0.0, 0.0]) == 0.0
 }
+
+test "a far link stands beside the whole chain that it spans" {
+  chain: List<(Size, Size, F64)> = List.filled_by(100, index => (index, index + 1, 100.0))
+  ring = folded(101, chain + [(0, 100, 3.0)])
+  expect (ring.variance([1.0] + List.filled(99, 0.0) + [-1.0]) - 0.25).abs() <= 1e-12
+}
+
+test "a far link adds to a fold's cost by its length" {
+  var reaches = List.filled(1000, 1) + [0]
+  expect fold_cost(reaches) == 500.0
+  reaches[0] = 1000
+  expect fold_cost(reaches) == 0.5 + 999.0 * 2.0
+}
