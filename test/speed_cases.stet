@@ -16,6 +16,14 @@ fn serve_beside_a_crawler() {
   check(serve(crawled, queries: 100, calls: 10_000, deadline) == lists, "the lists are the same")
 }
 
+fn serve_from_shuffled_lists(items: Size) {
+  var shop = Traffic()
+  shop.add_shuffled(queries: 10, items, times: 1000)
+  deadline = Deadline("a fit and 100 safe lists, with shuffled lists of {items}")
+  lists = serve(Model.fit(shop.log), queries: 10, calls: 100, deadline)
+  check(lists.all(list => list[0] == "9" and list[7..] == ["2", "1", "0"]), "the worst items sink")
+}
+
 fn draw_the_curve_after_a_promotion() {
   var shop = Traffic(), order = plain_order(3000)
   shop.add_browse_page(items: 3000)
@@ -26,5 +34,6 @@ fn draw_the_curve_after_a_promotion() {
 
 fn main() {
   serve_beside_a_crawler()
+  for items in [300, 400] { serve_from_shuffled_lists(items) }
   draw_the_curve_after_a_promotion()
 }
