@@ -1,7 +1,8 @@
 // Whole kinds of log that have to be quick, so that no size or mix falls off a cliff.
 
 import random
-import ./support/traffic { Deadline, Traffic, draw_curve, plain_order }
+import relevance { Model }
+import ./support/traffic { Deadline, Traffic, check, draw_curve, plain_order, serve }
 
 fn draw_curves_after_far_moves() {
   var rng = random.new(1)
@@ -19,4 +20,29 @@ fn draw_curves_after_far_moves() {
   }
 }
 
-fn main() { draw_curves_after_far_moves() }
+// The first few fit in the network whole, and the rest have too many links for that.
+fn serve_from_lists_of_any_length() {
+  for (queries, items, times) in [
+    (10, 100, 5),
+    (1, 257, 2000),
+    (2, 600, 30),
+    (1, 800, 1000),
+    (1, 1500, 50),
+    (3, 3000, 100),
+    (1, 10_000, 100),
+  ] {
+    var shop = Traffic()
+    shop.add_shuffled(queries, items, times)
+    model = Model.fit(shop.log)
+    deadline = Deadline("100 safe lists, with lists of {items} shuffled {times} times")
+    check(
+      serve(model, queries, calls: 100, deadline).all(list => list.size == 10),
+      "no item is lost",
+    )
+  }
+}
+
+fn main() {
+  draw_curves_after_far_moves()
+  serve_from_lists_of_any_length()
+}
