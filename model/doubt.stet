@@ -3,9 +3,6 @@
 
 part of curve
 
-// An item adds links by the square of its number of cells, so one with more than this is wide.
-const most_cells = 256
-
 // Most lists that are served have about this many items.
 const page_size = 10
 
@@ -30,14 +27,21 @@ fn Doubts.new(
   var network = Network(levels.size), has_wide_items = false
   for edit item in items {
     item.fit_appeal(levels)
-    if item.is_wide(max_span) { has_wide_items = true } else { item.add_links(edit network) }
+    if item.is_wide(max_span) {
+      has_wide_items = true
+    } else {
+      item.add_links(edit network, max_span)
+    }
   }
 
   if not has_wide_items { return Doubts { folded: network.fold(), whole: none } }
   scales = solver_scales(items, groups)
   items.retain(item => item.is_wide(max_span))
-  whole = Whole { network: copy network, wide_items: items, scales }
-  Doubts { folded: network.fold(), whole }
+
+  // A wide item's shorter links are enough to settle nearly every verdict on it.
+  var short_links = copy network
+  for item in items { item.add_links(edit short_links, max_span) }
+  Doubts { folded: short_links.fold(), whole: Whole { network, wide_items: items, scales } }
 }
 
 // With all the links in the network, no question needs the solver. That's worth about as much time
@@ -47,10 +51,6 @@ fn span_for_doubts(items: [SharedItem], position_count: Size) -> Int {
   span = affordable_span(items, position_count, steps: max(512.0 * cells, 2e8))
   if span == position_count { return span }
   affordable_span(items, position_count, steps: 128.0 * cells)
-}
-
-fn SharedItem.is_wide(self, max_span: Int) -> Bool {
-  @span() > max_span or @cells.size > most_cells
 }
 
 // `variance_limit` settles nearly every verdict, unless it's mainly wide items that link the top

@@ -20,26 +20,26 @@ fn draw_curves_after_far_moves() {
   }
 }
 
-// The first few fit in the network whole, and the rest have too many links for that.
+fn serve_from_shuffled_lists(queries: Size, items: Size, times: Size, calls: Size = 100) {
+  var shop = Traffic()
+  shop.add_shuffled(queries, items, times)
+  model = Model.fit(shop.log)
+  deadline = Deadline("{calls} safe lists, with lists of {items} shuffled {times} times")
+  check(serve(model, queries, calls, deadline).all(list => list.size == 10), "no item is lost")
+}
+
 fn serve_from_lists_of_any_length() {
-  for (queries, items, times) in [
-    (10, 100, 5),
-    (1, 257, 2000),
-    (2, 600, 30),
-    (1, 800, 1000),
-    (1, 1500, 50),
-    (3, 3000, 100),
-    (1, 10_000, 100),
-  ] {
-    var shop = Traffic()
-    shop.add_shuffled(queries, items, times)
-    model = Model.fit(shop.log)
-    deadline = Deadline("100 safe lists, with lists of {items} shuffled {times} times")
-    check(
-      serve(model, queries, calls: 100, deadline).all(list => list.size == 10),
-      "no item is lost",
-    )
-  }
+  serve_from_shuffled_lists(queries: 10, items: 100, times: 5)
+  serve_from_shuffled_lists(queries: 1, items: 257, times: 2000)
+  serve_from_shuffled_lists(queries: 2, items: 600, times: 30)
+  serve_from_shuffled_lists(queries: 1, items: 800, times: 1000)
+
+  // These have more links than the network can afford.
+  serve_from_shuffled_lists(queries: 1, items: 1500, times: 50)
+  serve_from_shuffled_lists(queries: 3, items: 3000, times: 100)
+
+  // One verdict here is so close that each call needs a pass of the solver.
+  serve_from_shuffled_lists(queries: 1, items: 10_000, times: 100, calls: 5)
 }
 
 fn main() {
