@@ -3,6 +3,15 @@
 import relevance { Model }
 import ./support/traffic { Deadline, Traffic, check, draw_curve, plain_order, serve }
 
+fn fit_searches_with_a_browse_page(items: Size) {
+  var shop = Traffic()
+  shop.add_browse_page(items)
+  shop.add_searches(queries: 100_000, items: 10)
+  deadline = Deadline("a fit of 100,000 searches and a browse page of {items}")
+  check(Model.fit(shop.log).are_comparable(1, items), "the page's ends are linked")
+  deadline.check()
+}
+
 fn serve_beside_a_crawler() {
   var shop = Traffic()
   shop.add_shuffled(queries: 100, items: 100, times: 20)
@@ -33,6 +42,7 @@ fn draw_the_curve_after_a_promotion() {
 }
 
 fn main() {
+  for items in [300, 3000] { fit_searches_with_a_browse_page(items) }
   serve_beside_a_crawler()
   for items in [300, 400] { serve_from_shuffled_lists(items) }
   draw_the_curve_after_a_promotion()

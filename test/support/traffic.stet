@@ -35,6 +35,17 @@ pub fn Traffic.add_shuffled(edit self, queries: Size, items: Size, times: Size) 
   }
 }
 
+// Each list is in a fresh order, and its clicks depend on position alone.
+pub fn Traffic.add_searches(edit self, queries: Size, items: Size) {
+  var order = plain_order(items)
+  for query in 0..queries {
+    for _ in 0..5 {
+      @rng.shuffle(edit order)
+      @show("search {query}", order, (_, position) => 0.5 / F64(position).sqrt())
+    }
+  }
+}
+
 // One query's list is shown 100 times, and no item ever moves more than one place.
 pub fn Traffic.add_browse_page(edit self, items: Size) {
   for time in 0..100 {
