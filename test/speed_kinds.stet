@@ -42,7 +42,43 @@ fn serve_from_lists_of_any_length() {
   serve_from_shuffled_lists(queries: 1, items: 10_000, times: 100, calls: 5)
 }
 
+type Kind = short_searches | long_searches | shuffled | browse_page | reversed_page | restless_page
+
+fn time_to_fit(kinds: [Kind]) -> Duration {
+  var shop = Traffic()
+  for kind in kinds {
+    match kind {
+      :short_searches => shop.add_searches(queries: 10_000, items: 10)
+      :long_searches => shop.add_searches(queries: 1000, items: 100)
+      :shuffled => shop.add_shuffled(queries: 10, items: 500, times: 100)
+      :browse_page => shop.add_browse_page(items: 3000)
+      :reversed_page => {
+        shop.add_browse_page(items: 3000)
+        shop.add_unclicked("browse", plain_order(3000).reversed())
+      }
+      :restless_page => shop.add_restless_page(items: 3000, reach: 20.0)
+    }
+  }
+
+  started = Clock.monotonic()
+  check(Model.fit(shop.log).are_comparable(1, 2), "the top positions are linked")
+  Clock.monotonic() - started
+}
+
+fn fit_busy_logs_with_long_ones() {
+  for busy in [Kind.short_searches, :long_searches, :shuffled] {
+    alone = time_to_fit([busy])
+    for long in [Kind.browse_page, :reversed_page, :restless_page] {
+      apart = alone + time_to_fit([long])
+      together = time_to_fit([busy, long])
+      Console.print("{busy} and {long} took {apart} apart, and {together} together")
+      check(together < apart * 5 + 2s, "two logs fit about as quickly together as apart")
+    }
+  }
+}
+
 fn main() {
+  fit_busy_logs_with_long_ones()
   draw_curves_after_far_moves()
   serve_from_lists_of_any_length()
 }

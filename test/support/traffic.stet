@@ -58,6 +58,14 @@ pub fn Traffic.add_browse_page(edit self, items: Size) {
   }
 }
 
+// One query's list is shown 30 times, and each time its items move by up to `reach` places.
+pub fn Traffic.add_restless_page(edit self, items: Size, reach: F64) {
+  for _ in 0..30 {
+    places = List.filled_by(items, item => F64(item) + reach * @rng.float())
+    @show("restless", plain_order(items).sorted_by(item => places[item]), (_, _) => 0.5)
+  }
+}
+
 // Fits a log, and asks for every position's range against the top.
 pub fn draw_curve(log: ClickLog, deadline: Deadline) {
   model = Model.fit(log)
