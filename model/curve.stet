@@ -8,7 +8,7 @@
 // The fit puts no prior or cap on the appeals. Either would make rarely shown items look more alike
 // than they are, and the curve would then take the credit for good items being shown first.
 
-part doubt, links
+part doubt, links, solver
 
 import math { dot }
 import ./chance { Chance, Ratio, ratio_of }
@@ -155,11 +155,13 @@ fn shared_items(log: ClickLog, groups: [Size]) -> List<SharedItem> {
 fn fit_levels(edit items: List<SharedItem>, groups: [Size], max_rounds: Size) -> List<F64> {
   claim if succeeds { result.size == groups.size }
 
+  // Each round builds a network, which should cost no more than a few passes over the items.
+  max_span = affordable_span(items, groups.size, steps: 8.0 * cell_count(items))
   var levels = List.filled(groups.size, 0.0), last_promise = F64.infinity()
   for _ in 0..max_rounds {
     for edit item in items { item.fit_appeal(levels) }
 
-    step = curve_step(items, groups)
+    step = curve_step(items, groups, max_span)
     change = largest_change(items, step.values)
 
     // A large step can overshoot, but this much of it always improves the fit.
@@ -193,7 +195,7 @@ fn SharedItem.fit_appeal(edit self, levels: [F64]) {
 //
 // What an item's other cells gain, its busiest cell loses. Working that one out from the others
 // keeps its rounding errors from swamping a few swaps.
-fn curve_step(items: [SharedItem], groups: [Size]) -> Step {
+fn curve_step(items: [SharedItem], groups: [Size], max_span: Int) -> Step {
   var surplus = List.filled(groups.size, 0.0)
   for item in items {
     busiest = item.cells[item.busiest].index
@@ -205,47 +207,9 @@ fn curve_step(items: [SharedItem], groups: [Size]) -> Step {
   }
 
   linear.Solution { values, is_complete } =
-    linear.solve(surplus, solver_scales(items, groups), step => clicks_gained(items, step))
+    Solver(items, groups, max_span).solve(surplus, reduction: 1e-14)
   promise = dot(surplus, values)
   Step { values, is_complete, promise }
-}
-
-fn solver_scales(items: [SharedItem], groups: [Size]) -> List<F64> {
-  var weights = List.filled(groups.size, 0.0)
-  for item in items {
-    busiest = item.cells[item.busiest].index
-    for cell in item.cells {
-      if cell.index == busiest { continue }
-      weights[cell.index] += cell.expected
-      weights[busiest] += cell.expected
-    }
-  }
-
-  // Only the ratios within a group are determined, so its top position stays where it is.
-  List.filled_by(groups.size, index => if groups[index] == index + 1 {
-    0.0
-  } else {
-    1.0 / weights[index]
-  })
-}
-
-// How each position's expected clicks would change with a small step in the levels, if each item's
-// total stayed the same.
-fn clicks_gained(items: [SharedItem], step: [F64]) -> List<F64> {
-  var gains = List.filled(step.size, 0.0)
-  for item in items {
-    busiest = item.cells[item.busiest].index
-    mean_rise =
-      item.cells.sum(cell => cell.expected * (step[cell.index] - step[busiest])) / item.clicks
-    for cell in item.cells {
-      if cell.index == busiest { continue }
-      gain = cell.expected * (step[cell.index] - step[busiest] - mean_rise)
-      gains[cell.index] += gain
-      gains[busiest] -= gain
-    }
-  }
-
-  gains
 }
 
 // The most that a step moves two positions of one item apart.

@@ -11,9 +11,7 @@ pub type Doubts { folded: Folded, whole: Whole? }
 // All the links, for a log with items that are too wide to put in the network without slowing the
 // fit. Those are allowed for when a question comes.
 type Whole {
-  network: Network,
-  wide_items: List<SharedItem>,
-  scales: List<F64>,
+  solver: Solver,
   // The covariances of the top few levels, if they were worked out in advance.
   top: List<List<F64>> = [],
 }
@@ -24,24 +22,16 @@ fn Doubts.new(
   groups: [Size],
   max_span: Int,
 ) -> Doubts {
-  var network = Network(levels.size), has_wide_items = false
+  // Even a wide item gives its shorter links, which are enough to settle nearly every verdict.
+  var network = Network(levels.size)
   for edit item in items {
     item.fit_appeal(levels)
-    if item.is_wide(max_span) {
-      has_wide_items = true
-    } else {
-      item.add_links(edit network, max_span)
-    }
+    item.add_links(edit network, max_span)
   }
 
-  if not has_wide_items { return Doubts { folded: network.fold(), whole: none } }
-  scales = solver_scales(items, groups)
-  items.retain(item => item.is_wide(max_span))
-
-  // A wide item's shorter links are enough to settle nearly every verdict on it.
-  var short_links = copy network
-  for item in items { item.add_links(edit short_links, max_span) }
-  Doubts { folded: short_links.fold(), whole: Whole { network, wide_items: items, scales } }
+  folded = network.fold()
+  if not items.any(item => item.is_wide(max_span)) { return Doubts { folded, whole: none } }
+  Doubts { folded, whole: Whole { solver: Solver(items, groups, max_span) } }
 }
 
 // With all the links in the network, no question needs the solver. That's worth about as much time
@@ -123,17 +113,8 @@ fn Whole.variance(self, weights: [F64]) -> F64? {
   max(dot(weights, changes[..weights.size]), 0.0)
 }
 
-// The change in levels that would give each position this many more clicks.
-fn Whole.solve(self, take clicks: List<F64>) -> List<F64>? {
-  clicks.grow_to(@scales.size, 0.0)
-
+fn Whole.solve(self, clicks: [F64]) -> List<F64>? {
   // Unlike a fit, this has no later round to find a very weak link that the solver missed.
-  solution = linear.solve(clicks, @scales, step => @clicks_gained(step), reduction: 1e-26)
+  solution = @solver.solve(clicks, reduction: 1e-26)
   if solution.is_complete { solution.values } else { none }
-}
-
-fn Whole.clicks_gained(self, step: [F64]) -> List<F64> {
-  var gains = clicks_gained(@wide_items, step)
-  @network.add_gains(step, edit gains)
-  gains
 }

@@ -6,19 +6,18 @@ import math { dot }
 // If the solver ran out of steps, the values are just the best that it had reached.
 pub data Solution { values: List<F64>, is_complete: Bool }
 
-// Finds the values for which `multiply(values)` is `target`. Each scale should be roughly one over
-// the matrix's diagonal entry. A scale of 0 holds that value at 0, and drops its equation. The
-// solver stops when it has cut the squared error by a factor of `reduction`.
+// Finds the values for which `multiply(values)` is `target`. `guess` should solve a similar system,
+// and the closer that is, the fewer steps this takes. A value that it always gives as 0 is held
+// there, and its equation is dropped. The solver stops when it has cut the squared error by a
+// factor of `reduction`.
 pub fn solve(
   target: [F64],
-  scales: [F64],
+  guess: fn([F64]) -> List<F64>,
   multiply: fn([F64]) -> List<F64>,
   reduction: F64 = 1e-14,
 ) -> Solution {
-  require scales.size == target.size
-
   var values = List.filled(target.size, 0.0), residual = copy target
-  var direction = scaled(residual, scales)
+  var direction = guess(residual)
   var error = dot(residual, direction)
   goal = error * reduction
 
@@ -33,15 +32,11 @@ pub fn solve(
       residual[at] -= distance * effect[at]
     }
 
-    descent = scaled(residual, scales)
+    descent = guess(residual)
     next_error = dot(residual, descent)
     for at, edit part in direction { part = descent[at] + part * (next_error / error) }
     error = next_error
   }
 
   Solution { values, is_complete: error <= goal }
-}
-
-fn scaled(values: [F64], scales: [F64]) -> List<F64> {
-  List.filled_by(values.size, at => values[at] * scales[at])
 }

@@ -48,8 +48,11 @@ pub type Folded {
 
 // Takes the positions out from the bottom up. Each is replaced by links among its neighbors that
 // say as much. Nothing is subtracted, so strong links can't swamp a weak one by rounding.
-pub fn Network.fold(take self) -> Folded {
+//
+// A position's anchor is the strength of its link to a level that never moves.
+pub fn Network.fold(take self, take anchors: List<F64> = []) -> Folded {
   var rows = take @rows
+  anchors.grow_to(rows.size, 0.0)
   var totals = List.filled(rows.size, 0.0)
   var highest: List<Size> = List.filled_by(rows.size, index => index)
   var ending_at = List.filled(rows.size, List<Size>())
@@ -65,6 +68,8 @@ pub fn Network.fold(take self) -> Folded {
     }
 
     shares = copy rows[index]
+    anchors[index] += inherited(shares, anchors[index + 1..])
+    totals[index] = anchors[index]
     for neighbor in neighbors {
       edit row = rows[neighbor]
       at = index - neighbor - 1
@@ -112,4 +117,21 @@ pub fn Folded.variance(self, take weights: List<F64>) -> F64 {
   }
 
   variance
+}
+
+// The change in levels that would give each position this many more clicks. A position that's held
+// stays where it is, and can't have links to any above it.
+pub fn Folded.solve(self, take clicks: List<F64>, is_held: [Bool]) -> List<F64> {
+  for index, shares in reverse @shares { clicks[index] += inherited(shares, clicks[index + 1..]) }
+
+  var changes = List.filled(clicks.size, 0.0)
+  for index, shares in @shares {
+    if is_held[index] { continue }
+    change = changes[index] + clicks[index] / @totals[index]
+    changes[index] = change
+    edit below = changes[index + 1..index + 1 + shares.size]
+    for at, share in shares { below[at] += share * change }
+  }
+
+  changes
 }

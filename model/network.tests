@@ -1,3 +1,6 @@
+import random
+import ./helpers { are_near }
+
 fn folded(position_count: Size, links: [(Size, Size, F64)]) -> Folded {
   var network = Network(position_count)
   for (a, b, strength) in links { network.link(a, b, strength) }
@@ -40,4 +43,20 @@ test "a far link adds to a fold's cost by its length" {
   expect fold_cost(reaches) == 500.0
   reaches[0] = 1000
   expect fold_cost(reaches) == 0.5 + 999.0 * 2.0
+}
+
+test "solving finds the step that gave some gains, with any links and anchors" (seed: u32) {
+  var rng = random.new(seed)
+  size = 1 + rng.below(40)
+  var network = Network(size)
+  for index in 1..size {
+    for _ in 0..=rng.below(3) { network.link(rng.below(index), index, 1.0 + rng.float()) }
+  }
+
+  anchors = List.filled_by(size, _ => F64(rng.below(2)))
+  step = [0.0] + List.filled_by(size - 1, _ => rng.float())
+  var gains = List.filled_by(size, index => anchors[index] * step[index])
+  network.add_gains(step, edit gains)
+  is_held = List.filled_by(size, index => index == 0)
+  expect are_near(network.fold(anchors).solve(gains, is_held), step, 1e-9)
 }
