@@ -32,6 +32,7 @@ None.
 11. With no position of the list pinned, the safe list is just what it is without pins.
 12. No item is clearly better than another on the strength of a lead whose caution × doubt is over
     1.2. So that rounding can't decide a tie, up to a billionth more is allowed.
+13. Lists for a query that has never had a click change no other query's verdicts or safe lists.
 
 ## Other rules
 - Smoothing is 5 by default, though it can hold back a lead that rests on a few looks (rule 5).
@@ -49,9 +50,9 @@ None.
 - Smoothing affects the items' scores and chances, and never the curve or the groups.
 - Links that contradict each other can leave many curves that fit equally well. The fit gives one.
 - A position that no list reached has no group, and isn't comparable even with itself.
-- On one odd kind of log the fit gives way, so that safe lists stay quick. It has a thousand queries
-  or more, and it's mainly very long, widely shuffled lists that link its top positions. The fit then
-  takes two to four times as long. That's done for the top ten positions only.
+- On one odd kind of log the fit gives way, so that safe lists stay quick. It has a hundred clicked
+  queries or more, and it's mainly very long, widely shuffled lists that link its top positions. The
+  fit then takes about twice as long. That's done for the top ten positions only.
 
 ### Ranges, verdicts and the safe list
 - Caution is any number from 0 up, and 2 by default. It's chosen for each question.

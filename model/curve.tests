@@ -287,7 +287,7 @@ test "the top positions have the same doubts if they're prepared for many querie
   levels = fit_levels(edit items, groups, 200)
   all = Doubts(items, levels, groups, max_span: groups.size)
   var prepared = Doubts(items, levels, groups, max_span: 0)
-  prepared.prepare_for(100_000, groups)
+  prepared.prepare_for(each(100, 100_000), groups)
   expect prepared.whole is some(whole) and whole.top.size == min(groups.size, page_size)
   for first in 1..=groups.size {
     for second in first..=groups.size by 2 {

@@ -52,7 +52,7 @@ fn Doubts.prepare_for(edit self, query_count: Size, groups: [Size]) {
     @variance_limit(contrast([Share { position: index + 1 }], [Share { position: top[index] }]))
   })
 
-  if limits.any(limit => F64(query_count) * min(limit, 1.0) >= 1000.0)
+  if limits.any(limit => F64(query_count) * min(limit, 1.0) >= 100.0)
       and edit @whole is some(whole) {
     whole.top = whole.covariances(top.size) else []
   }
