@@ -118,22 +118,27 @@ someone with that query. The fit alternately estimates the appeals and the posit
 - **Ties go by name.** Scores within a billionth of each other can tie, so the last digits of a
   ranking's scores may be out of order.
 
-A fit's time grows with the square of the longest chain of links. A chain of 3,000 positions took up
-to 4 s.
+A fit's time grows with the distinct queries, items and positions. 100,000 queries of ten shuffled
+items took about a second, and so did those together with a browse page whose swaps chain 3,000
+positions. The worst mix that was found took five times as long as its parts. It had shuffled lists
+of 100, and that page shown once in reverse.
 
-Memory grows with the distinct queries, items and positions, at about 300 bytes for each query and
-item that's seen at a position or two. Ten million lists of ten items, over 100,000 queries, took
-about 35 s to make and record, 1.4 s to fit and 550 MB.
+Memory grows in the same way, at about 300 bytes for each query and item that's seen at a position or
+two. Ten million lists of ten items, over 100,000 queries, took about 35 s to make and record, 1.4 s
+to fit and 550 MB.
 
-A safe list of ten for each of 100,000 queries took under a second, with pins or without. Working out
-the doubts adds about a tenth to a fit, and up to a quarter where each item is shown at hundreds of
-positions. Very long lists cost more, if their items move by dozens or hundreds of places:
-- With a list of 10,000 in the log, shuffled 30 times, those 100,000 safe lists took up to 13 s.
-- A range, or a verdict on such items, can need a pass of the solver, which took 10 ms for a list of
-  3,000 that was shuffled 20 times. A safe list of all 3,000 took 4 s there, and one of hundreds of
-  much-clicked items can take minutes.
-- If it's mainly those lists that link the top ten positions, and there are a thousand queries or
-  more, the fit solves for those ten in advance. It then took two to four times as long.
+A safe list of ten for each of 100,000 queries took under a second, with pins or without. Lists for
+queries that have no clicks don't slow them. Ten queries with lists of 400, each shuffled 1,000 times,
+took half a second to fit, and 0.3 ms for a safe list of ten. The browse page's 3,000 ranges took
+under 0.1 s, even after a hundred of its items had been moved far.
+
+Lists of more than about a thousand cost more, if many hundreds of their items move far:
+- With a list of 10,000 in the log, shuffled 30 times, those 100,000 safe lists took up to 3 s.
+- A range, or a close verdict, can then need a pass of the solver. That took 2 ms for a list of 3,000
+  that was shuffled 20 times, 14 ms for the browse page shown once in reverse, and 60 ms for a list
+  of 10,000 that was shuffled 100 times.
+- If it's mainly those lists that link the top ten positions, and a hundred queries or more have
+  clicks, the fit solves for those ten in advance. It then took about twice as long.
 
 ## What's proved
 These hold for every log and all options, on every call that returns. They don't say that the
@@ -189,5 +194,6 @@ users and worked examples:
   and its place in a ranking, since those impressions then count.
 - That equal appeals come out close enough to tie, and then go by name.
 - The values of the standard errors and the ranges, and which items count as clearly better.
+- That lists for a query with no clicks change no other query's verdicts or safe lists (rule 13).
 - That the safe list makes just the moves that NOTES.md describes, with pins or without. So it isn't
   proved that any item moves across a pin.
