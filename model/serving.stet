@@ -127,6 +127,7 @@ fn Model.move_up(self, entries: [Entry], caution: Caution, minds_pins: Bool) -> 
   var order: List<Size> = List.filled_by(entries.size, index => index)
   var start: Size = 0
   while start < entries.size {
+    // No item has passed a pin without a clear lead.
     invariant if minds_pins {
       every at, index in order { @is_fair_at(entries, caution, index, at) }
     }
