@@ -11,7 +11,7 @@
 part doubt, links, solver
 
 import math { dot }
-import ./chance { Chance, Ratio, ratio_of }
+import ./chance { Chance, Ratio }
 import ./click_log { ClickLog }
 import ./linear
 import ./network { Folded, Network, fold_cost }

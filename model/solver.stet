@@ -34,7 +34,8 @@ fn Solver.new(items: [SharedItem], groups: [Size], max_span: Int) -> Solver {
   Solver { narrow_links, wide_items, guide: guide.fold(anchors), is_top }
 }
 
-// Links each cell to the busiest alone. Where they're far apart, both are anchored instead.
+// Links each cell to the busiest alone. Where they're far apart, both are anchored instead, each by
+// about the strength that its real links have in all.
 fn SharedItem.add_rough_links(self, edit guide: Network, edit anchors: List<F64>) {
   busiest = @cells[@busiest]
   for cell in @cells {
