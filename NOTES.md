@@ -1,8 +1,5 @@
 # Notes
 
-## Open questions about the spec
-None.
-
 ## Rules that must always hold
 1. Every impression and click that I record is counted exactly, and a list that's refused changes
    nothing.
@@ -27,56 +24,51 @@ None.
    goes ahead is clearly better than the other. That covers pinned items too: two items that change
    places across a pin also change order with the pinned one.
 8. Asking about two items the other way round names the same winner, or the same lack of one.
-9. An item with fewer than two clicks is never clearly better than another.
-10. An item at a pinned position comes back at that position, whether it's known or not.
-11. With no position of the list pinned, the safe list is just what it is without pins.
-12. No item is clearly better than another on the strength of a lead whose caution × doubt is over
-    1.2. So that rounding can't decide a tie, up to a billionth more is allowed.
-13. Lists for a query that has never had a click change no other query's verdicts or safe lists.
+9. An item is never clearly better than another on fewer than two clicks, or on the strength of a
+   lead whose caution × doubt is over 1.2. So that rounding can't decide a tie, up to a billionth
+   more than 1.2 is allowed.
+10. An item at a pinned position comes back at that position, whether it's known or not. A position
+    that the list doesn't have pins nothing, and changes nothing.
+11. Lists for a query that has never had a click change no other query's verdicts or safe lists.
 
 ## Other rules
-- Smoothing is 5 by default, though it can hold back a lead that rests on a few looks (rule 5).
-- By default, one click at each of two positions, on one item for one query, links them. An item
-  that's only shown there makes no link.
-- An item's chance is measured at the top of its group, even if another position is examined more.
-- A position that's clicked twice in one list counts once.
-- Queries and items are matched by their exact text, with no trimming or case folding.
-- An item that appears twice in one list has two impressions. An empty list counts for nothing.
-- A group is named after its top position. Groups and rankings come from the top down.
-- Items with equal scores are ranked by name, and not by where they were shown. So that rounding
-  can't decide, the best item ties with all those within a billionth of its score, and so on down.
-- An item that was shown in several groups is ranked in each, on just its counts in that group.
-- The average that smoothing uses is the group's clicks per look over all queries, up to 1.
-- Smoothing affects the items' scores and chances, and never the curve or the groups.
-- Links that contradict each other can leave many curves that fit equally well. The fit gives one.
-- A position that no list reached has no group, and isn't comparable even with itself.
-- On one odd kind of log the fit gives way, so that safe lists stay quick. It has a hundred clicked
-  queries or more, and it's mainly very long, widely shuffled lists that link its top positions. The
-  fit then takes about twice as long. That's done for the top ten positions only.
+These are the ones that neither SPEC.md nor README.md gives.
 
-### Ranges, verdicts and the safe list
-- Caution is any number from 0 up, and 2 by default. It's chosen for each question.
+### The log
+- Queries and items are matched by their exact text, with no trimming or case folding.
+- A position that's clicked twice in one list counts once. An empty list counts for nothing.
+- An item that appears twice in one list has two impressions, so one list can make a link.
+- A refusal names the first bad click, in the order that I gave them.
+
+### Groups, the curve and rankings
+- A group is named after its top position. A position that no list reached has no group, and isn't
+  comparable even with itself.
+- Links that contradict each other can leave many curves that fit equally well. The fit gives one.
+- The average that smoothing uses is the group's clicks per look over all queries, up to 1. Smoothing
+  never affects the curve or the groups.
+- In a ranking, the best item ties with all those within a billionth of its score, then the best of
+  the rest does the same, and so on down.
+
+### Ranges and verdicts
 - Doubt is the standard error that the fitted curve implies, with clicks as Poisson counts and every
   appeal free. For two positions it's that of the logarithm of the ratio of their examinations, and
   for two items in a group, of their looks. It goes by the clicks that the curve expects, so within a
   group, a clicked item also counts at positions where it was only shown.
 - A doubt of more than a trillion, which takes links that contradict each other, can be overstated.
-- Two comparable positions get the ratio of their examinations, and that divided and multiplied by
-  e^(caution × doubt). Others get no numbers. A figure too large to hold is the largest finite one,
-  and one too small is 0.
+- A range goes from the ratio divided by e^(caution × doubt) to the ratio multiplied by that. A figure
+  too large to hold is the largest finite one, and one too small is 0.
 - In a group where both were shown, even one of a single position, A leads B if a is above 0 and
   `ln((a / A's looks) / (b / B's looks)) > caution × √(1/a + 1/b + doubt²)`. Here a is A's clicks
-  there less one, and b is B's plus one. Smoothing plays no part. So that rounding can't decide a
-  tie, the left side has to be ahead by more than a billionth. That same doubt also has to be within
-  rule 12's limit, or there's no lead in that group.
-- Two items are unknown if either was never shown for the query, and not comparable if they share no
-  group. One is clearly better if it leads in some group and the other leads in none. Otherwise
-  they're too close to call, as a known item is against itself.
+  there less one, and b is B's plus one. So that rounding can't decide a tie, the left side has to be
+  ahead by more than a billionth. That same doubt also has to be within rule 9's limit, or there's no
+  lead in that group.
+- Two items that share a group are too close to call if neither is clearly better, and so is a known
+  item against itself.
+
+### The safe list
 - The safe list takes my unpinned items from the top down. Each changes places with the nearest
-  unpinned item above it, for as long as it's clearly better than that one. Any list is accepted, for
-  any query.
-- Pins are positions, and the top is 1. Their order and repeats don't matter, and one that the list
-  doesn't have pins nothing. A copy of a pinned item is free to move, and passing its pinned twin
-  isn't a change of order.
+  unpinned item above it, for as long as it's clearly better than that one.
 - If those moves would end in a list that breaks rule 7, they're made afresh, leaving out each one
   that would break it. The highest move that's allowed is always made next, until none is left.
+- Repeating a pin changes nothing. A copy of a pinned item is free to move, and passing its pinned
+  twin isn't a change of order.

@@ -102,7 +102,8 @@ someone with that query. The fit alternately estimates the appeals and the posit
 - **Groups.** An item that was clicked at two positions for one query links them, and a group is
   what chains of links connect. Never compare numbers from different groups.
 - **Scale.** Clicks only show examination × appeal, so the curve takes each group's most
-  examined position as 1. An item's chance is its chance of a click at its group's top position.
+  examined position as 1. An item's chance is its chance of a click at its group's top position,
+  even if another position is examined more.
 - **Score and chance.** Rankings go by an estimate's `score`, which is its smoothed clicks per look.
   Its `chance` is the same, up to 1. A score above 1 is a sign of luck, or of a weak link.
 - **Where the logs can't tell.** A position that's alone in its group has no examination, and its
@@ -194,6 +195,6 @@ users and worked examples:
   and its place in a ranking, since those impressions then count.
 - That equal appeals come out close enough to tie, and then go by name.
 - The values of the standard errors and the ranges, and which items count as clearly better.
-- That lists for a query with no clicks change no other query's verdicts or safe lists (rule 13).
+- That lists for a query with no clicks change no other query's verdicts or safe lists (rule 11).
 - That the safe list makes just the moves that NOTES.md describes, with pins or without. So it isn't
   proved that any item moves across a pin.
