@@ -76,3 +76,10 @@ test "a list can be borrowed from a line of a file, or owned" {
   log.record("boots", "red blue".words().list(), [])
   expect log.counts_at("boots", "blue", 2).impressions == 2
 }
+
+test "a refusal names the first bad click" {
+  var log = ClickLog()
+  expect log.record("q", ["a", "b"], [1, 5, 0]) fails NoSuchPosition { position: 5, list_size: 2 }
+  expect log.record("q", [], [1]) fails NoSuchPosition { position: 1, list_size: 0 }
+  expect log == ClickLog()
+}

@@ -1,5 +1,5 @@
 import random
-import relevance { ClickLog, Model, Range }
+import relevance { ClickLog, Model, Options, Range }
 import ../model/helpers { are_near, record_at, record_many }
 import ./logs { boots_log, fixed_order_log, steep_log, weak_link_log }
 
@@ -85,4 +85,39 @@ test "only the figures that are too large to hold are cut down" {
   expect ratio == F64.max_value() and high == F64.max_value()
   expect (low.ln() - (329.0 * (10.0).ln() - 2.0 * (658.0).sqrt())).abs() <= 1e-6
   expect are_near(figures(model.compare_positions(329, 330)), [10.0, 0.5911, 169.1883], 5e-5)
+}
+
+test "one list can make a link" {
+  var log = ClickLog()
+  log.record("q", ["red", "red"], [1, 2])
+  expect are_near(figures(Model.fit(log).compare_positions(2, 1)), [1.0, 0.0591, 16.9188], 5e-5)
+}
+
+test "a group can skip a position, and nothing passes the item that was shown there" {
+  var log = ClickLog()
+  record_many(edit log, "q", 1000, [("red", 400), ("ad", 100), ("blue", 200)])
+  record_many(edit log, "q", 100, [("blue", 80), ("ad", 10), ("red", 10)])
+  model = Model.fit(log)
+  expect are_near(figures(model.compare_positions(3, 1)), [0.25, 0.1958, 0.3193], 5e-5)
+  expect model.compare_positions(2, 1) is none
+  expect model.compare_items("q", "red", "blue") == :clearly_better("blue")
+  expect model.compare_items("q", each("red", "blue"), "ad") == :not_comparable
+  expect model.safe_list("q", ["red", "blue"]) == ["blue", "red"]
+  expect model.safe_list("q", ["red", "ad", "blue"]) == ["red", "ad", "blue"]
+  expect model.safe_list("q", ["red", "ad", "blue"], pinned: [2]) == ["red", "ad", "blue"]
+}
+
+test "a range needs a link, and a verdict doesn't" {
+  linked = Model.fit(boots_log(10), Options { link_clicks: 80 })
+  expect are_near(figures(linked.compare_positions(2, 1)), [0.25, 0.1958, 0.3193], 5e-5)
+
+  unlinked = Model.fit(boots_log(10), Options { link_clicks: 81 })
+  expect unlinked.compare_positions(2, 1) is none
+  expect unlinked.rankings("boots").map(ranking => ranking.items.map(entry => entry.item))
+    == [["blue", "red"], ["blue", "red"]]
+
+  for model in [linked, unlinked] {
+    expect model.compare_items("boots", "red", "blue") == :clearly_better("blue")
+    expect model.safe_list("boots", ["red", "blue"]) == ["blue", "red"]
+  }
 }

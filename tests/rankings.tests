@@ -138,3 +138,32 @@ test "chances stay in range when the curve falls further than a float can hold" 
   expect ranking.items.size == last and ranking.items[0].item == "link"
   expect ranking.items.all(estimate => 0.0 <= estimate.chance <= 1.0)
 }
+
+test "queries and items are matched, and names are ordered, by their exact text" {
+  var log = ClickLog()
+  for item in ["red", "Red", "9", "10"] { log.record("q", [item], []) }
+  model = Model.fit(log)
+  expect model.rankings("q").map(names) == [["10", "9", "Red", "red"]]
+  expect model.appeal("q", each("RED", "red ")) == :unknown
+  expect model.appeal("Q", "red") == :unknown
+}
+
+test "an unclicked query can change a ranking through smoothing, but not a verdict" {
+  var log = ClickLog()
+  record_many(edit log, "q", 100, [("old", 40)])
+  record_many(edit log, "q", 1, [("new", 1)])
+  before = Model.fit(log)
+  expect before.rankings("q").map(names) == [["new", "old"]]
+  expect are_near(chances(before.rankings("q")[0]), [0.5050, 0.4003], 5e-5)
+
+  record_many(edit log, "crawl", 1000, [("x", 0)])
+  after = Model.fit(log)
+  expect after.rankings("q").map(names) == [["old", "new"]]
+  expect are_near(chances(after.rankings("q")[0]), [0.3827, 0.1977], 5e-5)
+
+  for model in [before, after] {
+    expect model.compare_items("q", "old", "new") == :too_close
+    expect model.safe_list("q", ["old", "new"]) == ["old", "new"]
+    expect model.safe_list("q", ["new", "old"]) == ["new", "old"]
+  }
+}

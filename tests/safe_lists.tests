@@ -1,4 +1,5 @@
 import relevance { ClickLog, Model }
+import ../model/helpers { record_many }
 import ./logs { boots_log, fixed_order_log, single_position_log, split_log, weak_link_log }
 
 test "a lead on few clicks changes nothing, unless there's less caution" {
@@ -44,4 +45,23 @@ test "items that each lead in a group stay in either order" {
   model = Model.fit(split_log())
   expect model.safe_list("q", ["a", "b"]) == ["a", "b"]
   expect model.safe_list("q", ["b", "a"]) == ["b", "a"]
+}
+
+test "items can be clearly better than each other in a circle" {
+  var log = ClickLog()
+  record_many(edit log, "q", 100, [("a", 50)])
+  record_many(edit log, "q", 100, [("x", 0), ("b", 50)])
+  record_many(edit log, "q", 100, [("x", 0), ("y", 0), ("c", 50)])
+  record_many(edit log, "q", 100, [("b", 0)])
+  record_many(edit log, "q", 100, [("x", 0), ("c", 0)])
+  record_many(edit log, "q", 100, [("x", 0), ("y", 0), ("a", 0)])
+  model = Model.fit(log)
+  for (winner, loser) in [("a", "b"), ("b", "c"), ("c", "a")] {
+    expect model.compare_items("q", winner, loser) == :clearly_better(winner)
+  }
+
+  expect model.safe_list("q", ["a", "b", "c"]) == ["a", "b", "c"]
+  expect model.safe_list("q", ["b", "c", "a"]) == ["b", "c", "a"]
+  expect model.safe_list("q", ["c", "b", "a"]) == ["b", "c", "a"]
+  expect model.safe_list("q", ["a", "c", "b"]) == ["c", "a", "b"]
 }
