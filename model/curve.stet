@@ -8,7 +8,7 @@
 // The fit puts no prior or cap on the appeals. Either would make rarely shown items look more alike
 // than they are, and the curve would then take the credit for good items being shown first.
 
-part doubt, links, solver
+part doubt, edges, solver
 
 import math { dot }
 import ./chance { Chance, Ratio }

@@ -1,5 +1,5 @@
 // How sure the fitted curve is. A doubt is the square root of a variance in the network of the
-// shared items' links.
+// shared items' edges.
 
 part of curve
 
@@ -8,7 +8,7 @@ const page_size = 10
 
 pub type Doubts { folded: Folded, whole: Whole? }
 
-// All the links, for a log with items that are too wide to put in the network without slowing the
+// All the edges, for a log with items that are too wide to put in the network without slowing the
 // fit. Those are allowed for when a question comes.
 type Whole {
   solver: Solver,
@@ -22,11 +22,11 @@ fn Doubts.new(
   groups: [Size],
   max_span: Int,
 ) -> Doubts {
-  // Even a wide item gives its shorter links, which are enough to settle nearly every verdict.
+  // Even a wide item gives its shorter edges, which are enough to settle nearly every verdict.
   var network = Network(levels.size)
   for edit item in items {
     item.fit_appeal(levels)
-    item.add_links(edit network, max_span)
+    item.add_edges(edit network, max_span)
   }
 
   folded = network.fold()
@@ -34,7 +34,7 @@ fn Doubts.new(
   Doubts { folded, whole: Whole { solver: Solver(items, groups, max_span) } }
 }
 
-// With all the links in the network, no question needs the solver. That's worth about as much time
+// With all the edges in the network, no question needs the solver. That's worth about as much time
 // as the rest of the fit, or a tenth of a second in any case. Just some of them are worth less.
 fn span_for_doubts(items: [SharedItem], position_count: Size) -> Int {
   cells = cell_count(items)
@@ -43,7 +43,7 @@ fn span_for_doubts(items: [SharedItem], position_count: Size) -> Int {
   affordable_span(items, position_count, steps: 128.0 * cells)
 }
 
-// `variance_limit` settles nearly every verdict, unless it's mainly wide items that link the top
+// `variance_limit` settles nearly every verdict, unless it's mainly wide items that join the top
 // positions. Then about `query_count × limit` verdicts would each need the solver. If that's a lot,
 // it's run now instead, once for each position.
 fn Doubts.prepare_for(edit self, query_count: Size, groups: [Size]) {
@@ -99,7 +99,7 @@ pub fn Doubts.variance(self, weights: [F64]) -> F64 {
   if @whole?.variance(weights) is some(found) and found < limit { found } else { limit }
 }
 
-// It's quick, and never less than the variance, since leaving links out can only add doubt.
+// It's quick, and never less than the variance, since leaving edges out can only add doubt.
 pub fn Doubts.variance_limit(self, weights: [F64]) -> F64 { @folded.variance(weights) }
 
 fn Whole.variance(self, weights: [F64]) -> F64? {
@@ -114,7 +114,7 @@ fn Whole.variance(self, weights: [F64]) -> F64? {
 }
 
 fn Whole.solve(self, clicks: [F64]) -> List<F64>? {
-  // Unlike a fit, this has no later round to find a very weak link that the solver missed.
+  // Unlike a fit, this has no later round to find a very weak edge that the solver missed.
   solution = @solver.solve(clicks, reduction: 1e-26)
   if solution.is_complete { solution.values } else { none }
 }

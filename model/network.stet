@@ -1,20 +1,20 @@
-// Works out variances from the links between positions, whose indexes count from 0.
+// Works out variances from the edges between positions, whose indexes count from 0.
 //
-// A link's strength is one over the variance that it alone would leave between the levels of its
-// two ends. Links then combine as conductors do: variances add along a chain, and strengths add
+// An edge's strength is one over the variance that it alone would leave between the levels of its
+// two ends. Edges then combine as conductors do: variances add along a chain, and strengths add
 // side by side.
 
 import math { dot }
 
-// Each position has the strengths of its links to those below it, the nearest first. Folding never
-// lengthens such a row, so a far link costs its length, and not the square of that.
+// Each position has the strengths of its edges to those below it, the nearest first. Folding never
+// lengthens such a row, so a far edge costs its length, and not the square of that.
 pub type Network { rows: List<List<F64>> }
 
 pub fn Network.new(position_count: Size) -> Network {
   Network { rows: List.filled(position_count, List<F64>()) }
 }
 
-pub fn Network.link(edit self, a: Size, b: Size, strength: F64) {
+pub fn Network.add_edge(edit self, a: Size, b: Size, strength: F64) {
   require a != b
 
   edit row = @rows[min(a, b)]
@@ -23,7 +23,7 @@ pub fn Network.link(edit self, a: Size, b: Size, strength: F64) {
   row[distance - 1] += strength
 }
 
-// With a small step in the levels, each link moves clicks toward the end that rose more.
+// With a small step in the levels, each edge moves clicks toward the end that rose more.
 pub fn Network.add_gains(self, step: [F64], edit gains: List<F64>) {
   for index, row in @rows {
     var total = 0.0
@@ -37,19 +37,19 @@ pub fn Network.add_gains(self, step: [F64], edit gains: List<F64>) {
   }
 }
 
-// The links as they are when each position is taken out, after all those below it.
+// The edges as they are when each position is taken out, after all those below it.
 pub type Folded {
-  // A position's strength in all, and the highest position that it's linked to.
+  // A position's strength in all, and the highest position that it's joined to.
   totals: List<F64>,
   highest: List<Size>,
-  // How much of each lower position's total is its link to this one, the nearest first.
+  // How much of each lower position's total is its edge to this one, the nearest first.
   shares: List<List<F64>>,
 }
 
-// Takes the positions out from the bottom up. Each is replaced by links among its neighbors that
-// say as much. Nothing is subtracted, so strong links can't swamp a weak one by rounding.
+// Takes the positions out from the bottom up. Each is replaced by edges among its neighbors that
+// say as much. Nothing is subtracted, so strong edges can't swamp a weak one by rounding.
 //
-// A position's anchor is the strength of its link to a level that never moves.
+// A position's anchor is the strength of its edge to a level that never moves.
 pub fn Network.fold(take self, take anchors: List<F64> = []) -> Folded {
   var rows = take @rows
   anchors.grow_to(rows.size, 0.0)
@@ -87,7 +87,7 @@ fn inherited(shares: [F64], amounts: [F64]) -> F64 {
   dot(shares.first_items(amounts.size), amounts.first_items(shares.size))
 }
 
-// About how many steps a fold takes, if each position's links reach this far below it.
+// About how many steps a fold takes, if each position's edges reach this far below it.
 pub fn fold_cost(reaches: [Int]) -> F64 {
   var ending_at = List.filled(reaches.size, 0.0), neighbors = 0.0, steps = 0.0
   for index, reach in reaches {
@@ -100,12 +100,12 @@ pub fn fold_cost(reaches: [Int]) -> F64 {
 }
 
 // The variance of a weighted sum of the levels, whose weights add up to 0. They go from the top
-// position down, as far as they need to. It's infinite if links don't connect the positions.
+// position down, as far as they need to. It's infinite if edges don't connect the positions.
 pub fn Folded.variance(self, take weights: List<F64>) -> F64 {
   var highest = weights.find_where(weight => weight != 0.0) else return 0.0
   var variance = 0.0
   for index in reverse 0..weights.size {
-    // The weights have all met, and so cancel. Links further up mustn't magnify what rounding left.
+    // The weights have all met, and so cancel. Edges further up mustn't magnify what rounding left.
     if index == highest { break }
     weights[index] += inherited(@shares[index], weights[index + 1..])
     weight = weights[index]
@@ -120,7 +120,7 @@ pub fn Folded.variance(self, take weights: List<F64>) -> F64 {
 }
 
 // The change in levels that would give each position this many more clicks. A position that's held
-// stays where it is, and can't have links to any above it.
+// stays where it is, and can't have edges to any above it.
 pub fn Folded.solve(self, take clicks: List<F64>, is_held: [Bool]) -> List<F64> {
   for index, shares in reverse @shares { clicks[index] += inherited(shares, clicks[index + 1..]) }
 

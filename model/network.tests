@@ -1,9 +1,9 @@
 import random
 import ./helpers { are_near }
 
-fn folded(position_count: Size, links: [(Size, Size, F64)]) -> Folded {
+fn folded(position_count: Size, edges: [(Size, Size, F64)]) -> Folded {
   var network = Network(position_count)
-  for (a, b, strength) in links { network.link(a, b, strength) }
+  for (a, b, strength) in edges { network.add_edge(a, b, strength) }
   network.fold()
 }
 
@@ -20,37 +20,37 @@ test "strengths add side by side, even by way of a position further down" {
   expect folded(3, [(0, 1, 1.0), (0, 2, 6.0), (1, 2, 6.0)]).variance([1.0, -1.0]) == 0.25
 }
 
-test "a weak link elsewhere doesn't blur a strong one" {
+test "a weak edge elsewhere doesn't blur a strong one" {
   chain = folded(5, [(0, 1, 1e-200), (1, 2, 1e12), (2, 3, 1e12), (3, 4, 1e-200)])
   expect (chain.variance([0.0, 0.3, -0.1, -0.2]) / 0.13e-12 - 1.0).abs() <= 1e-12
 }
 
-test "only positions that links connect have a finite variance" {
+test "only positions that edges connect have a finite variance" {
   pairs = folded(4, [(0, 2, 2.0), (1, 3, 4.0)])
   expect pairs.variance([0.0, 1.0, 0.0, -1.0]) == 0.25
   expect pairs.variance([0.0, 0.0, 1.0, -1.0]) == F64.infinity()
   expect pairs.variance([0.0, 0.0]) == 0.0
 }
 
-test "a far link stands beside the whole chain that it spans" {
+test "a far edge stands beside the whole chain that it spans" {
   chain: List<(Size, Size, F64)> = List.filled_by(100, index => (index, index + 1, 100.0))
   ring = folded(101, chain + [(0, 100, 3.0)])
   expect (ring.variance([1.0] + List.filled(99, 0.0) + [-1.0]) - 0.25).abs() <= 1e-12
 }
 
-test "a far link adds to a fold's cost by its length" {
+test "a far edge adds to a fold's cost by its length" {
   var reaches = List.filled(1000, 1) + [0]
   expect fold_cost(reaches) == 500.0
   reaches[0] = 1000
   expect fold_cost(reaches) == 0.5 + 999.0 * 2.0
 }
 
-test "solving finds the step that gave some gains, with any links and anchors" (seed: u32) {
+test "solving finds the step that gave some gains, with any edges and anchors" (seed: u32) {
   var rng = random.new(seed)
   size = 1 + rng.below(40)
   var network = Network(size)
   for index in 1..size {
-    for _ in 0..=rng.below(3) { network.link(rng.below(index), index, 1.0 + rng.float()) }
+    for _ in 0..=rng.below(3) { network.add_edge(rng.below(index), index, 1.0 + rng.float()) }
   }
 
   anchors = List.filled_by(size, _ => F64(rng.below(2)))

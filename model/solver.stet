@@ -3,15 +3,15 @@
 // `linear.solve` takes steps, and each goes over the whole log. So that one part of a log can't
 // slow another, the steps have to be both cheap and few. They're cheap because narrow items are
 // summed into one network, however many there are. They're few because each is guided by the answer
-// for a similar network, which follows a chain of links to its end at once.
+// for a similar network, which follows a chain of edges to its end at once.
 
 part of curve
 
-// The guide has a wide item's links too, if they're no longer than this.
-const longest_guide_link = 32
+// The guide has a wide item's edges too, if they're no longer than this.
+const longest_guide_edge = 32
 
 type Solver {
-  narrow_links: Network,
+  narrow_edges: Network,
   wide_items: List<SharedItem>,
   guide: Folded,
   // Only the ratios within a group are determined, so its top position stays where it is.
@@ -19,32 +19,32 @@ type Solver {
 }
 
 fn Solver.new(items: [SharedItem], groups: [Size], max_span: Int) -> Solver {
-  var narrow_links = Network(groups.size), wide_items = List<SharedItem>()
+  var narrow_edges = Network(groups.size), wide_items = List<SharedItem>()
   for item in items {
     if item.is_wide(max_span) {
       wide_items.push(item)
     } else {
-      item.add_links(edit narrow_links, max_span)
+      item.add_edges(edit narrow_edges, max_span)
     }
   }
 
-  var guide = copy narrow_links, anchors = List.filled(groups.size, 0.0)
-  for item in wide_items { item.add_rough_links(edit guide, edit anchors) }
+  var guide = copy narrow_edges, anchors = List.filled(groups.size, 0.0)
+  for item in wide_items { item.add_rough_edges(edit guide, edit anchors) }
   is_top = List.filled_by(groups.size, index => groups[index] == index + 1)
-  Solver { narrow_links, wide_items, guide: guide.fold(anchors), is_top }
+  Solver { narrow_edges, wide_items, guide: guide.fold(anchors), is_top }
 }
 
-// Links each cell to the busiest alone. Where they're far apart, both are anchored instead, each by
-// about the strength that its real links have in all.
-fn SharedItem.add_rough_links(self, edit guide: Network, edit anchors: List<F64>) {
+// Joins each cell to the busiest alone. Where they're far apart, both are anchored instead, each by
+// about the strength that its real edges have in all.
+fn SharedItem.add_rough_edges(self, edit guide: Network, edit anchors: List<F64>) {
   busiest = @cells[@busiest]
   for cell in @cells {
     distance = (cell.index - busiest.index).abs()
-    if distance > longest_guide_link {
+    if distance > longest_guide_edge {
       anchors[cell.index] += cell.expected
       anchors[busiest.index] += cell.expected * (busiest.expected / @clicks)
     } else if distance > 0 {
-      guide.link(cell.index, busiest.index, cell.expected)
+      guide.add_edge(cell.index, busiest.index, cell.expected)
     }
   }
 }
@@ -79,6 +79,6 @@ fn Solver.clicks_gained(self, step: [F64]) -> List<F64> {
     gains[busiest] -= total
   }
 
-  @narrow_links.add_gains(step, edit gains)
+  @narrow_edges.add_gains(step, edit gains)
   gains
 }
