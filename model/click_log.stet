@@ -143,11 +143,13 @@ pub spec fn ClickLog.adds_up_to(
 ) -> Bool {
   positions = range_list(1, @positions.size + 1)
   sum.impressions
-      == positions.sum(position => @share(query, item, position, is_included).impressions)
-    and sum.clicks == positions.sum(position => @share(query, item, position, is_included).clicks)
+      == positions.sum(position => @included_counts(query, item, position, is_included).impressions)
+    and sum.clicks
+      == positions.sum(position => @included_counts(query, item, position, is_included).clicks)
 }
 
-pub spec fn ClickLog.share(
+// The item's counts at a position, or zeros if that position isn't included.
+pub spec fn ClickLog.included_counts(
   self,
   query: Str,
   item: Str,

@@ -225,13 +225,13 @@ fn expect_same_variances(edit rng: random.Rng, take items: List<SharedItem>, pos
 
     exact = all.variance(weights)
 
-    limit = split.variance_limit(weights)
-    expect limit >= exact * (1.0 - 1e-9)
+    bound = split.variance_bound(weights)
+    expect bound >= exact * (1.0 - 1e-9)
 
     // The solver's rounding grows with the doubt. Past a trillion it can't finish, and errs high.
     found = split.variance(weights)
     expect (found - exact).abs() <= (1e-9 + 1e-11 * exact.sqrt()) * exact
-      or (exact > 1e24 and found == limit)
+      or (exact > 1e24 and found == bound)
   }
 }
 

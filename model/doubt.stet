@@ -43,16 +43,16 @@ fn span_for_doubts(items: [SharedItem], position_count: Size) -> Int {
   affordable_span(items, position_count, steps: 128.0 * cells)
 }
 
-// `variance_limit` settles nearly every verdict, unless it's mainly wide items that join the top
-// positions. Then about `query_count × limit` verdicts would each need the solver. If that's a lot,
+// `variance_bound` settles nearly every verdict, unless it's mainly wide items that join the top
+// positions. Then about `query_count × bound` verdicts would each need the solver. If that's a lot,
 // it's run now instead, once for each position.
 fn Doubts.prepare_for(edit self, query_count: Size, groups: [Size]) {
   top = groups.first_items(page_size)
-  limits = List.filled_by(top.size, index => {
-    @variance_limit(contrast([Share { position: index + 1 }], [Share { position: top[index] }]))
+  bounds = List.filled_by(top.size, index => {
+    @variance_bound(contrast([Share { position: index + 1 }], [Share { position: top[index] }]))
   })
 
-  if limits.any(limit => F64(query_count) * min(limit, 1.0) >= 100.0)
+  if bounds.any(bound => F64(query_count) * min(bound, 1.0) >= 100.0)
       and edit @whole is some(whole) {
     whole.top = whole.covariances(top.size) else []
   }
@@ -89,18 +89,18 @@ pub fn contrast(first: [Share], second: [Share]) -> List<F64> {
 // The square of the doubt in a weighted sum of one group's levels. The weights go from position 1
 // down, as far as they need to, and add up to 0.
 pub fn Doubts.variance(self, weights: [F64]) -> F64 {
-  claim identical(result, @variance_limit(weights)) or 0.0 <= result < @variance_limit(weights)
+  claim identical(result, @variance_bound(weights)) or 0.0 <= result < @variance_bound(weights)
 
-  // A limit of 0 also covers the positions below the last link, which the solver doesn't have.
-  limit = @variance_limit(weights)
-  if limit == 0.0 { return limit }
+  // A bound of 0 also covers the positions below the last link, which the solver doesn't have.
+  bound = @variance_bound(weights)
+  if bound == 0.0 { return bound }
 
   // If the solver ran out of steps, its answer would be too sure.
-  if @whole?.variance(weights) is some(found) and found < limit { found } else { limit }
+  if @whole?.variance(weights) is some(found) and found < bound { found } else { bound }
 }
 
-// It's quick, and never less than the variance, since leaving edges out can only add doubt.
-pub fn Doubts.variance_limit(self, weights: [F64]) -> F64 { @folded.variance(weights) }
+// A quick upper bound on the variance, since leaving edges out can only add doubt.
+pub fn Doubts.variance_bound(self, weights: [F64]) -> F64 { @folded.variance(weights) }
 
 fn Whole.variance(self, weights: [F64]) -> F64? {
   changes = if weights.size <= @top.size {

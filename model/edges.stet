@@ -17,10 +17,10 @@ fn SharedItem.is_wide(self, max_span: Int) -> Bool { @span() > max_span }
 // Adds those of its edges that are no longer than `max_span`.
 fn SharedItem.add_edges(self, edit network: Network, max_span: Int) {
   for at, cell in @cells {
-    share = cell.expected / @clicks
+    fraction = cell.expected / @clicks
     for other in @cells[at + 1..] {
       if other.index - cell.index > max_span { break }
-      network.add_edge(cell.index, other.index, share * other.expected)
+      network.add_edge(cell.index, other.index, fraction * other.expected)
     }
   }
 }

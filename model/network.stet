@@ -43,7 +43,7 @@ pub type Folded {
   totals: List<F64>,
   highest: List<Size>,
   // How much of each lower position's total is its edge to this one, the nearest first.
-  shares: List<List<F64>>,
+  multipliers: List<List<F64>>,
 }
 
 // Takes the positions out from the bottom up. Each is replaced by edges among its neighbors that
@@ -67,24 +67,24 @@ pub fn Network.fold(take self, take anchors: List<F64> = []) -> Folded {
       if strength > 0.0 { strength /= totals[index + 1 + at] }
     }
 
-    shares = copy rows[index]
-    anchors[index] += inherited(shares, anchors[index + 1..])
+    multipliers = copy rows[index]
+    anchors[index] += inherited(multipliers, anchors[index + 1..])
     totals[index] = anchors[index]
     for neighbor in neighbors {
       edit row = rows[neighbor]
       at = index - neighbor - 1
-      row[at] += inherited(shares, row[at + 1..])
+      row[at] += inherited(multipliers, row[at + 1..])
       totals[index] += row[at]
       if row[at] > 0.0 { highest[index] = min(highest[index], neighbor) }
     }
   }
 
-  Folded { totals, highest, shares: rows }
+  Folded { totals, highest, multipliers: rows }
 }
 
 // What a position takes over of the amounts that those below it have.
-fn inherited(shares: [F64], amounts: [F64]) -> F64 {
-  dot(shares.first_items(amounts.size), amounts.first_items(shares.size))
+fn inherited(multipliers: [F64], amounts: [F64]) -> F64 {
+  dot(multipliers.first_items(amounts.size), amounts.first_items(multipliers.size))
 }
 
 // About how many steps a fold takes, if each position's edges reach this far below it.
@@ -107,7 +107,7 @@ pub fn Folded.variance(self, take weights: List<F64>) -> F64 {
   for index in reverse 0..weights.size {
     // The weights have all met, and so cancel. Edges further up mustn't magnify what rounding left.
     if index == highest { break }
-    weights[index] += inherited(@shares[index], weights[index + 1..])
+    weights[index] += inherited(@multipliers[index], weights[index + 1..])
     weight = weights[index]
     if weight == 0.0 { continue }
     if @totals[index] == 0.0 { return F64.infinity() }
@@ -122,15 +122,17 @@ pub fn Folded.variance(self, take weights: List<F64>) -> F64 {
 // The change in levels that would give each position this many more clicks. A position that's held
 // stays where it is, and can't have edges to any above it.
 pub fn Folded.solve(self, take clicks: List<F64>, is_held: [Bool]) -> List<F64> {
-  for index, shares in reverse @shares { clicks[index] += inherited(shares, clicks[index + 1..]) }
+  for index, multipliers in reverse @multipliers {
+    clicks[index] += inherited(multipliers, clicks[index + 1..])
+  }
 
   var changes = List.filled(clicks.size, 0.0)
-  for index, shares in @shares {
+  for index, multipliers in @multipliers {
     if is_held[index] { continue }
     change = changes[index] + clicks[index] / @totals[index]
     changes[index] = change
-    edit below = changes[index + 1..index + 1 + shares.size]
-    for at, share in shares { below[at] += share * change }
+    edit below = changes[index + 1..index + 1 + multipliers.size]
+    for at, multiplier in multipliers { below[at] += multiplier * change }
   }
 
   changes

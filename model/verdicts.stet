@@ -76,15 +76,15 @@ fn Model.leads(self, a: Standing, b: Standing, caution: Caution) -> Bool {
   lead = (fewer / more).ln() + (b.log_looks - a.log_looks) - least_lead
   luck = 1.0 / fewer + 1.0 / more
 
-  // The exact doubt can be slow to find, and seldom decides, so its limits are tried first.
+  // The exact doubt can be slow to find, and seldom decides, so its bounds are tried first.
   if not (lead > margin_for(caution, luck)) { return false }
   weights = contrast(a.shares, b.shares)
   proof margins_grow_with_variance(
     caution,
     @doubts.variance(weights),
-    @doubts.variance_limit(weights),
+    @doubts.variance_bound(weights),
   )
-  is_clear(lead, luck, @doubts.variance_limit(weights), caution)
+  is_clear(lead, luck, @doubts.variance_bound(weights), caution)
     or is_clear(lead, luck, @doubts.variance(weights), caution)
 }
 

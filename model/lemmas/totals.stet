@@ -15,11 +15,12 @@ pub proof fn total_is_exact(
   require parts.size == visited.size, visited.all_distinct(position => position)
   require every at, position in visited {
     1 <= position <= log.positions.size
-      and parts[at] == log.share(query, item, position, is_included)
+      and parts[at] == log.included_counts(query, item, position, is_included)
   }
 
   require every position in 1..=log.positions.size {
-    visited.has(position) or log.share(query, item, position, is_included).impressions == 0
+    visited.has(position)
+      or log.included_counts(query, item, position, is_included).impressions == 0
   }
 
   require sum.impressions == parts.sum(part => part.impressions)
@@ -32,12 +33,17 @@ pub proof fn total_is_exact(
   sum_skips_zeros(
     visited,
     all,
-    position => log.share(query, item, position, is_included).impressions,
+    position => log.included_counts(query, item, position, is_included).impressions,
   )
-  sum_skips_zeros(visited, all, position => log.share(query, item, position, is_included).clicks)
+  sum_skips_zeros(
+    visited,
+    all,
+    position => log.included_counts(query, item, position, is_included).clicks,
+  )
   prove sum.impressions
-    == visited.sum(position => log.share(query, item, position, is_included).impressions)
-  prove sum.clicks == visited.sum(position => log.share(query, item, position, is_included).clicks)
+    == visited.sum(position => log.included_counts(query, item, position, is_included).impressions)
+  prove sum.clicks
+    == visited.sum(position => log.included_counts(query, item, position, is_included).clicks)
 }
 
 // An item has no more clicks at some of its positions than at all of them.
