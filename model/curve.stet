@@ -8,7 +8,7 @@
 // The fit puts no prior or cap on the appeals. Either would make rarely shown items look more alike
 // than they are, and the curve would then take the credit for good items being shown first.
 
-part doubt, edges, solver
+part budget, doubt, edges, solver
 
 import math { dot }
 import ./chance { Chance, Ratio }
@@ -155,8 +155,7 @@ fn shared_items(log: ClickLog, groups: [Size]) -> List<SharedItem> {
 fn fit_levels(edit items: List<SharedItem>, groups: [Size], max_rounds: Size) -> List<F64> {
   claim if succeeds { result.size == groups.size }
 
-  // Each round builds a network, which should cost no more than a few passes over the items.
-  max_span = affordable_span(items, groups.size, steps: 8.0 * cell_count(items))
+  max_span = span_for_rounds(items, groups.size)
   var levels = List.filled(groups.size, 0.0), last_promise = F64.infinity()
   for _ in 0..max_rounds {
     for edit item in items { item.fit_appeal(levels) }

@@ -288,7 +288,7 @@ test "the top positions have the same doubts if they're prepared for many querie
   all = Doubts(items, levels, groups, max_span: groups.size)
   var prepared = Doubts(items, levels, groups, max_span: 0)
   prepared.prepare_for(each(100, 100_000), groups)
-  expect prepared.whole is some(whole) and whole.top.size == min(groups.size, page_size)
+  expect prepared.exact is some(exact) and exact.top_covariances.size == min(groups.size, page_size)
   for first in 1..=groups.size {
     for second in first..=groups.size by 2 {
       weights = contrast([Share { position: first }], [Share { position: second }])

@@ -3,17 +3,19 @@
 
 part of curve
 
-// Most lists that are served have about this many items.
-const page_size = 10
+pub type Doubts {
+  // The edges that the fit could afford (budget.stet).
+  folded: Folded,
+  // It's none if no item is wide, since `folded` is then exact.
+  exact: ExactDoubts?,
+}
 
-pub type Doubts { folded: Folded, whole: Whole? }
-
-// All the edges, for a log with items that are too wide to put in the network without slowing the
-// fit. Those are allowed for when a question comes.
-type Whole {
+// Finds a variance from all the edges, including the long ones that the network left out. That's
+// slow, so it's mostly left until a question comes.
+type ExactDoubts {
   solver: Solver,
-  // The covariances of the top few levels, if they were worked out in advance.
-  top: List<List<F64>> = [],
+  // Those of the top few levels, if they were solved for in advance.
+  top_covariances: List<List<F64>> = [],
 }
 
 fn Doubts.new(
@@ -30,35 +32,24 @@ fn Doubts.new(
   }
 
   folded = network.fold()
-  if not items.any(item => item.is_wide(max_span)) { return Doubts { folded, whole: none } }
-  Doubts { folded, whole: Whole { solver: Solver(items, groups, max_span) } }
+  if not items.any(item => item.is_wide(max_span)) { return Doubts { folded, exact: none } }
+  Doubts { folded, exact: ExactDoubts { solver: Solver(items, groups, max_span) } }
 }
 
-// With all the edges in the network, no question needs the solver. That's worth about as much time
-// as the rest of the fit, or a tenth of a second in any case. Just some of them are worth less.
-fn span_for_doubts(items: [SharedItem], position_count: Size) -> Int {
-  cells = cell_count(items)
-  span = affordable_span(items, position_count, steps: max(512.0 * cells, 2e8))
-  if span == position_count { return span }
-  affordable_span(items, position_count, steps: 128.0 * cells)
-}
-
-// `variance_bound` settles nearly every verdict, unless it's mainly wide items that join the top
-// positions. Then about `query_count × bound` verdicts would each need the solver. If that's a lot,
-// it's run now instead, once for each position.
+// Solves for the top positions in advance, if that's worth it for this many queries.
 fn Doubts.prepare_for(edit self, query_count: Size, groups: [Size]) {
   top = groups.first_items(page_size)
   bounds = List.filled_by(top.size, index => {
     @variance_bound(contrast([Share { position: index + 1 }], [Share { position: top[index] }]))
   })
 
-  if bounds.any(bound => F64(query_count) * min(bound, 1.0) >= 100.0)
-      and edit @whole is some(whole) {
-    whole.top = whole.covariances(top.size) else []
+  if bounds.any(bound => is_worth_solving_in_advance(query_count, bound))
+      and edit @exact is some(exact) {
+    exact.top_covariances = exact.covariances(top.size) else []
   }
 }
 
-fn Whole.covariances(self, size: Size) -> List<List<F64>>? {
+fn ExactDoubts.covariances(self, size: Size) -> List<List<F64>>? {
   var rows = List<List<F64>>()
   for index in 0..size {
     rows.push(copy (try @solve(List.filled(index, 0.0) + [1.0]))[..size])
@@ -96,15 +87,15 @@ pub fn Doubts.variance(self, weights: [F64]) -> F64 {
   if bound == 0.0 { return bound }
 
   // If the solver ran out of steps, its answer would be too sure.
-  if @whole?.variance(weights) is some(found) and found < bound { found } else { bound }
+  if @exact?.variance(weights) is some(found) and found < bound { found } else { bound }
 }
 
 // A quick upper bound on the variance, since leaving edges out can only add doubt.
 pub fn Doubts.variance_bound(self, weights: [F64]) -> F64 { @folded.variance(weights) }
 
-fn Whole.variance(self, weights: [F64]) -> F64? {
-  changes = if weights.size <= @top.size {
-    @top.map(row => dot(weights, row[..weights.size]))
+fn ExactDoubts.variance(self, weights: [F64]) -> F64? {
+  changes = if weights.size <= @top_covariances.size {
+    @top_covariances.map(row => dot(weights, row[..weights.size]))
   } else {
     try @solve(weights)
   }
@@ -113,7 +104,7 @@ fn Whole.variance(self, weights: [F64]) -> F64? {
   max(dot(weights, changes[..weights.size]), 0.0)
 }
 
-fn Whole.solve(self, clicks: [F64]) -> List<F64>? {
+fn ExactDoubts.solve(self, clicks: [F64]) -> List<F64>? {
   // Unlike a fit, this has no later round to find a very weak edge that the solver missed.
   solution = @solver.solve(clicks, reduction: 1e-26)
   if solution.is_complete { solution.values } else { none }
