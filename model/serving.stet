@@ -33,6 +33,44 @@ pub fn Model.safe_list(
   order.map(index => items[index])
 }
 
+// Whether the order has each index once, leaves the pinned ones in place, puts an item ahead of an
+// earlier one only if it's clearly better or one is the other's pinned twin, and leaves no unpinned
+// item just below an unpinned one that it's clearly better than.
+spec fn Model.is_safe_order(
+  self,
+  query: Str,
+  items: [Str],
+  caution: Caution,
+  is_pinned: [Bool],
+  order: [Size],
+) -> Bool {
+  order.size == items.size
+    and is_pinned.size == items.size
+    and order.all_distinct(index => index)
+    and (every index in order { index < items.size })
+    and (every at, index in order {
+      if is_pinned[at] { index == at }
+    })
+    and (every at in 0..order.size {
+      every above in 0..at {
+        if @compare_items(query, items[order[above]], items[order[at]], caution) returns verdict {
+          order[above] < order[at]
+            or is_win_for(verdict, items[order[above]])
+            or ((is_pinned[above] or is_pinned[at]) and items[order[above]] == items[order[at]])
+        }
+      }
+    })
+    and every at in 1..order.size {
+      if @compare_items(query, items[order[at]], items[order[at - 1]], caution) returns verdict {
+        is_pinned[at - 1] or is_pinned[at] or not is_win_for(verdict, items[order[at]])
+      }
+    }
+}
+
+spec fn is_win_for(verdict: Verdict, item: Str) -> Bool {
+  verdict is :clearly_better(winner) and winner == item
+}
+
 pub proof fn pins_outside_the_list_change_nothing(
   model: Model,
   query: Str,
@@ -230,104 +268,4 @@ fn Model.may_pass_pins(
   }
 
   true
-}
-
-// Whether the order has each index once, with the pinned ones in place and no others there.
-spec fn is_arrangement(entries: [Entry], order: [Size]) -> Bool {
-  order.size == entries.size
-    and (every at in 0..order.size {
-      every above in 0..at { order[above] != order[at] }
-    })
-    and every at, index in order {
-      index < entries.size
-        and if entries[at].is_pinned { index == at } else { not entries[index].is_pinned }
-    }
-}
-
-// Whether these are unpinned places with only pinned ones between them.
-spec fn are_neighbors(entries: [Entry], upper: Int, lower: Int) -> Bool {
-  0 <= upper < lower < entries.size
-    and not entries[upper].is_pinned
-    and not entries[lower].is_pinned
-    and every between in upper + 1..lower { entries[between].is_pinned }
-}
-
-spec fn Model.wins(self, entries: [Entry], caution: Caution, a: Int, b: Int) -> Bool {
-  0 <= a < entries.size
-    and 0 <= b < entries.size
-    and @beats(entries[a].standings, entries[b].standings, caution)
-}
-
-spec fn Model.are_free_moves_clear(
-  self,
-  entries: [Entry],
-  caution: Caution,
-  order: [Size],
-) -> Bool {
-  order.size == entries.size and every at in 0..order.size {
-    every above in 0..at {
-      entries[above].is_pinned
-        or entries[at].is_pinned
-        or order[above] < order[at]
-        or @wins(entries, caution, order[above], order[at])
-    }
-  }
-}
-
-// Whether the item that was given at `index` can stand at `at`, as far as the pins go.
-spec fn Model.is_fair_at(self, entries: [Entry], caution: Caution, index: Int, at: Int) -> Bool {
-  every pin in 0..entries.size { @is_fair_to(entries, caution, index, at, pin) }
-}
-
-spec fn Model.is_fair_to(
-  self,
-  entries: [Entry],
-  caution: Caution,
-  index: Int,
-  at: Int,
-  pin: Int,
-) -> Bool {
-  if not (0 <= pin < entries.size and 0 <= index < entries.size) { return true }
-  if not entries[pin].is_pinned or entries[pin].item == entries[index].item { return true }
-  if at < pin < index { return @wins(entries, caution, index, pin) }
-  if index < pin < at { return @wins(entries, caution, pin, index) }
-  true
-}
-
-// Whether the order has each index once, leaves the pinned ones in place, puts an item ahead of an
-// earlier one only if it's clearly better or one is the other's pinned twin, and leaves no unpinned
-// item just below an unpinned one that it's clearly better than.
-spec fn Model.is_safe_order(
-  self,
-  query: Str,
-  items: [Str],
-  caution: Caution,
-  is_pinned: [Bool],
-  order: [Size],
-) -> Bool {
-  order.size == items.size
-    and is_pinned.size == items.size
-    and order.all_distinct(index => index)
-    and (every index in order { index < items.size })
-    and (every at, index in order {
-      if is_pinned[at] { index == at }
-    })
-    and (every at in 0..order.size {
-      every above in 0..at {
-        if @compare_items(query, items[order[above]], items[order[at]], caution) returns verdict {
-          order[above] < order[at]
-            or is_win_for(verdict, items[order[above]])
-            or ((is_pinned[above] or is_pinned[at]) and items[order[above]] == items[order[at]])
-        }
-      }
-    })
-    and every at in 1..order.size {
-      if @compare_items(query, items[order[at]], items[order[at - 1]], caution) returns verdict {
-        is_pinned[at - 1] or is_pinned[at] or not is_win_for(verdict, items[order[at]])
-      }
-    }
-}
-
-spec fn is_win_for(verdict: Verdict, item: Str) -> Bool {
-  verdict is :clearly_better(winner) and winner == item
 }
