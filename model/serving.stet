@@ -117,73 +117,26 @@ fn Model.safe_order(
     is_pinned: is_pinned[index],
   })
 
-  @fair_order(entries, caution)
+  // An item that wrongly passes a pin can be pushed back by a later one, so it's the end that
+  // counts.
+  order = @move_up_freely(entries, caution)
+  if @is_fair_to_pins(entries, caution, order) { return order }
+  @move_up_minding_pins(entries, caution)
 }
 
-// An item that wrongly passes a pin can be pushed back by a later one, so it's the end that counts.
-fn Model.fair_order(self, entries: [Entry], caution: Caution) -> List<Size> {
-  claim result.size == entries.size and is_arrangement(entries, result)
-  claim every at in 0..result.size {
-    every above in 0..at {
-      result[above] < result[at]
-        or @wins(entries, caution, result[above], result[at])
-        or ((entries[above].is_pinned or entries[at].is_pinned)
-          and entries[result[above]].item == entries[result[at]].item)
-    }
-  }
-
-  claim every at in 1..result.size {
-    entries[at - 1].is_pinned
-      or entries[at].is_pinned
-      or not @wins(entries, caution, result[at], result[at - 1])
-  }
-
-  order = @move_up(entries, caution, minds_pins: false)
-  for at, index in order {
-    if not @may_pass_pins(entries, caution, index, index, at) {
-      return @move_up(entries, caution, minds_pins: true)
-    }
-  }
-
-  order
-}
-
-// "Clearly better" doesn't chain, so a sort can't do this. Two items never change places twice.
-fn Model.move_up(self, entries: [Entry], caution: Caution, minds_pins: Bool) -> List<Size> {
+// Each unpinned item in turn rises past the unpinned ones that it beats, whatever is pinned between
+// them. "Clearly better" doesn't chain, so a sort can't do this. Two items never change places
+// twice.
+fn Model.move_up_freely(self, entries: [Entry], caution: Caution) -> List<Size> {
   claim result.size == entries.size and is_arrangement(entries, result)
   claim @are_free_moves_clear(entries, caution, result)
-  claim if minds_pins {
-    every at, index in result { @is_fair_at(entries, caution, index, at) }
-  }
-
-  claim every at in 1..result.size {
-    entries[at - 1].is_pinned
-      or entries[at].is_pinned
-      or not @wins(entries, caution, result[at], result[at - 1])
-  }
+  claim @is_settled_above(entries, caution, result, result.size)
 
   var order: List<Size> = List.filled_by(entries.size, index => index)
-  var start: Size = 0
-  while start < entries.size {
-    // No item has passed a pin without a clear lead.
-    invariant if minds_pins {
-      every at, index in order { @is_fair_at(entries, caution, index, at) }
-    }
+  for start in 0..entries.size {
+    invariant @is_settled_across_pins(entries, caution, order, 0, start)
 
-    // Above `start`, no item beats its neighbor, unless it's a pin that holds it back.
-    invariant every at in 0..start {
-      every upper in 0..at {
-        if are_neighbors(entries, upper, at) and (upper == at - 1 or not minds_pins) {
-          not @wins(entries, caution, order[at], order[upper])
-        }
-      }
-    }
-
-    if entries[start].is_pinned {
-      start += 1
-      continue
-    }
-
+    if entries[start].is_pinned { continue }
     rising = order[start]
     var place = start
     for above in reverse 0..start {
@@ -193,55 +146,82 @@ fn Model.move_up(self, entries: [Entry], caution: Caution, minds_pins: Bool) -> 
       invariant order[place] == rising and not entries[place].is_pinned
       invariant every between in above..place { entries[between].is_pinned }
       invariant @are_free_moves_clear(entries, caution, order)
-      invariant if minds_pins {
-        every at, index in order { @is_fair_at(entries, caution, index, at) }
-      }
 
       // No item beats its neighbor, either above the rising one or below it.
-      invariant every at in 0..place {
-        every upper in 0..at {
-          if are_neighbors(entries, upper, at) and (upper == at - 1 or not minds_pins) {
-            not @wins(entries, caution, order[at], order[upper])
-          }
-        }
-      }
-
-      invariant every at in place + 1..start + 1 {
-        every upper in 0..at {
-          if not minds_pins and are_neighbors(entries, upper, at) {
-            not @wins(entries, caution, order[at], order[upper])
-          }
-        }
-      }
+      invariant @is_settled_across_pins(entries, caution, order, 0, place)
+      invariant @is_settled_across_pins(entries, caution, order, place + 1, start + 1)
 
       // Nor does the item under the rising one beat the one over it, as those two may meet next.
       invariant every at in place + 1..start + 1 {
         every upper in 0..place {
-          if not minds_pins
-              and are_neighbors(entries, upper, place)
-              and are_neighbors(entries, place, at) {
+          if are_neighbors(entries, upper, place) and are_neighbors(entries, place, at) {
             not @wins(entries, caution, order[at], order[upper])
           }
         }
       }
 
       if entries[above].is_pinned { continue }
-      sinking = order[above]
-      if not @beats(entries[rising].standings, entries[sinking].standings, caution) { break }
-      if minds_pins {
-        if not @may_pass_pins(entries, caution, rising, place, above) { break }
-        if not @may_pass_pins(entries, caution, sinking, above, place) { break }
-      }
-
+      if not @beats(entries[rising].standings, entries[order[above]].standings, caution) { break }
       order.swap(above, place)
       place = above
     }
-
-    // An item that a pin held back may be free to move, now that those above it have shifted.
-    start = if minds_pins { place + 1 } else { start + 1 }
   }
 
   order
+}
+
+// Makes the highest move that's fair to the pins it crosses, again and again until none is left.
+fn Model.move_up_minding_pins(self, entries: [Entry], caution: Caution) -> List<Size> {
+  claim result.size == entries.size and is_arrangement(entries, result)
+  claim @are_free_moves_clear(entries, caution, result)
+  claim every at, index in result { @is_fair_at(entries, caution, index, at) }
+  claim @is_settled_above(entries, caution, result, result.size)
+
+  var order: List<Size> = List.filled_by(entries.size, index => index)
+  var place: Size = 0
+  while place < entries.size {
+    invariant every at, index in order { @is_fair_at(entries, caution, index, at) }
+    invariant @is_settled_above(entries, caution, order, place)
+
+    if neighbor_above(entries, place) is some(above)
+        and @beats(entries[order[place]].standings, entries[order[above]].standings, caution)
+        and @may_pass_pins(entries, caution, order[place], place, above)
+        and @may_pass_pins(entries, caution, order[above], above, place) {
+      order.swap(above, place)
+
+      // Going on from here also retries the items below, which a pin may no longer hold back.
+      place = above
+    } else {
+      place += 1
+    }
+  }
+
+  order
+}
+
+// The nearest unpinned place above an unpinned one. A pinned place has no neighbor.
+fn neighbor_above(entries: [Entry], place: Size) -> Size? {
+  proved require place < entries.size
+
+  claim if result is some(above) { are_neighbors(entries, above, place) }
+  claim if are_neighbors(entries, place - 1, place) { result is some(above) and above == place - 1 }
+
+  if entries[place].is_pinned { return none }
+  entries[..place].find_last_where(entry => not entry.is_pinned)
+}
+
+fn Model.is_fair_to_pins(self, entries: [Entry], caution: Caution, order: [Size]) -> Bool {
+  proved require is_arrangement(entries, order)
+
+  claim if result {
+    every at, index in order { @is_fair_at(entries, caution, index, at) }
+  }
+
+  for at, index in order {
+    if not @may_pass_pins(entries, caution, index, index, at) { return false }
+  }
+
+  true
 }
 
 // Whether the item that was given at `index` may pass all the pins between two places.

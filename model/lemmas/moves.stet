@@ -28,6 +28,38 @@ spec fn Model.wins(self, entries: [Entry], caution: Caution, a: Int, b: Int) -> 
     and @beats(entries[a].standings, entries[b].standings, caution)
 }
 
+// Whether no unpinned item above `end` beats an unpinned one that's directly over it.
+spec fn Model.is_settled_above(
+  self,
+  entries: [Entry],
+  caution: Caution,
+  order: [Size],
+  end: Int,
+) -> Bool {
+  order.size == entries.size and end <= order.size and every at in 1..end {
+    entries[at - 1].is_pinned
+      or entries[at].is_pinned
+      or not @wins(entries, caution, order[at], order[at - 1])
+  }
+}
+
+// Whether no item in `start..end` beats its neighbor above, even if there are pins between them.
+spec fn Model.is_settled_across_pins(
+  self,
+  entries: [Entry],
+  caution: Caution,
+  order: [Size],
+  start: Int,
+  end: Int,
+) -> Bool {
+  0 <= start and end <= order.size and every at in start..end {
+    every upper in 0..at {
+      if are_neighbors(entries, upper, at) { not @wins(entries, caution, order[at], order[upper]) }
+    }
+  }
+}
+
+// Whether each unpinned item beats all the unpinned ones that it has passed.
 spec fn Model.are_free_moves_clear(
   self,
   entries: [Entry],
