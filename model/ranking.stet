@@ -129,17 +129,9 @@ fn Model.estimates(self, query: Str, item: Str, placements: Placements) -> List<
 
   claim @are_all_estimates(query, item, result)
 
-  // Sorting makes the sums round the same way, whatever order the lists were recorded in.
-  shown_at = placements.keys().sorted()
-  prove every position in shown_at { placements.has(position) }
-  prove every position, _ in placements { shown_at.has(position) }
-  by_group = @split_by_group(shown_at)
-  prove every group, positions in by_group { @are_positions_in(placements, group, positions) }
-
-  groups = sorted_groups(by_group)
-  estimates = groups.map(group => @estimate(query, item, placements, group, by_group[group]))
-  prove every at, group in groups { estimates[at].group == group }
-  prove every position, _ in placements { groups.has(@group_tops[position - 1]) }
+  tallies = @tallies(query, item, placements)
+  estimates = tallies.map(tally => @estimate(query, item, tally))
+  prove every at, tally in tallies { estimates[at].group == tally.group }
   prove every position, _ in placements {
     any estimate in estimates { @is_in(position, estimate.group) }
   }
@@ -147,46 +139,25 @@ fn Model.estimates(self, query: Str, item: Str, placements: Placements) -> List<
   estimates
 }
 
-fn Model.estimate(
-  self,
-  _query: Str,
-  item: Str,
-  placements: Placements,
-  group: Size,
-  positions: [Int],
-) -> Estimate {
-  proved require @are_placements(_query, item, placements)
-  proved require @are_positions_in(placements, group, positions)
+fn Model.estimate(self, _query: Str, item: Str, tally: Tally) -> Estimate {
+  proved require @is_exact_tally(_query, item, tally)
 
-  claim result.item == item and result.group == group and @is_exact(_query, result)
+  claim result.item == item and result.group == tally.group and @is_exact(_query, result)
 
-  prove @is_in(positions[0], group) and @group_tops[positions[0] - 1] == group
-  summary = @summaries[group]
-  parts = positions.map(position => placements[position])
-  counts = total(parts)
-  proof total_is_exact(
-    @log,
-    _query,
-    item,
-    position => @is_in(position, group),
-    positions,
-    parts,
-    counts,
-  )
-  prove @log.counts_at(_query, item, positions[0]).impressions > 0 and @is_in(positions[0], group)
   var looks = 0.0
-  for at, position in positions {
+  for at, position in tally.positions {
     invariant looks >= 0.0
 
-    looks += expected_looks(parts[at], @exposures[position - 1])
+    looks += expected_looks(tally.parts[at], @exposures[position - 1])
   }
 
+  summary = @summaries[tally.group]
   average = chance_from(ratio_of(summary.clicks, summary.looks))
-  score = smoothed_appeal(counts.clicks, looks, average, @options.smoothing)
+  score = smoothed_appeal(tally.counts.clicks, looks, average, @options.smoothing)
   Estimate {
     item,
-    group,
-    counts,
+    group: tally.group,
+    counts: tally.counts,
     chance: chance_from(score),
     score,
     is_corrected: summary.size > 1,

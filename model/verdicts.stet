@@ -103,30 +103,18 @@ fn Model.standings(self, query: Str, item: Str) -> Standings {
 
   var standings = Standings()
   placements = @log.placements(query, item) else return standings
-
-  // Sorting makes the sums round the same way, whatever order the lists were recorded in.
-  shown_at = placements.keys().sorted()
-  prove @are_placements(query, item, placements)
-  prove every position in shown_at { placements.has(position) }
-  prove every position, _ in placements { shown_at.has(position) }
-  by_group = @split_by_group(shown_at)
-  prove every group, positions in by_group { @are_positions_in(placements, group, positions) }
-  prove every position, _ in placements { by_group.has(@group_tops[position - 1]) }
-  for group, positions in by_group {
-    invariant every done: Size {
-      standings.has(done) == (by_group.has(done) and not _rest.has(done))
-    }
-
+  tallies = @tallies(query, item, placements)
+  for at, tally in tallies {
+    invariant every done in 0..at { standings.has(tallies[done].group) }
     invariant every done, standing in standings {
       @was_shown_in(query, item, done)
         and @log.adds_up_to(standing.counts, query, item, position => @is_in(position, done))
     }
 
-    standings[group] = @standing(query, item, placements, group, positions)
+    standings[tally.group] = @standing(tally)
   }
 
-  prove @log.counts_at(query, item, shown_at[0]).impressions > 0
-  prove standings.has(@group_tops[shown_at[0] - 1])
+  prove standings.has(tallies[0].group)
   prove every group, standing in standings {
     standing.counts.clicks <= @log.counts(query, item).clicks
   } by {
@@ -138,44 +126,24 @@ fn Model.standings(self, query: Str, item: Str) -> Standings {
 
 // Looks are added up next to the most examined of these positions, since next to the group's top
 // they can be out of a float's range.
-fn Model.standing(
-  self,
-  _query: Str,
-  _item: Str,
-  placements: Placements,
-  _group: Size,
-  positions: [Int],
-) -> Standing {
-  proved require @are_placements(_query, _item, placements)
-  proved require @are_positions_in(placements, _group, positions)
+fn Model.standing(self, tally: Tally) -> Standing {
+  proved require tally.parts.size == tally.positions.size
+  proved require every position in tally.positions { @is_in(position, tally.group) }
 
-  claim @was_shown_in(_query, _item, _group)
-  claim @log.adds_up_to(result.counts, _query, _item, position => @is_in(position, _group))
-
-  parts = positions.map(position => placements[position])
-  counts = total(parts)
-  proof total_is_exact(
-    @log,
-    _query,
-    _item,
-    position => @is_in(position, _group),
-    positions,
-    parts,
-    counts,
-  )
-  prove @log.counts_at(_query, _item, positions[0]).impressions > 0 and @is_in(positions[0], _group)
+  claim result.counts == tally.counts
 
   var highest = -F64.infinity()
-  for position in positions { highest = max(highest, @levels[position - 1]) }
+  for position in tally.positions { highest = max(highest, @levels[position - 1]) }
 
-  var shares = positions.map(position => Share {
-    position,
-    fraction: F64(placements[position].impressions) * (@levels[position - 1] - highest).exp(),
+  var shares = List.filled_by(tally.positions.size, at => {
+    position = tally.positions[at]
+    examination = (@levels[position - 1] - highest).exp()
+    Share { position, fraction: F64(tally.parts[at].impressions) * examination }
   })
 
   looks = shares.sum(share => share.fraction)
   for edit share in shares { share.fraction /= looks }
-  Standing { counts, log_looks: highest + looks.ln(), shares }
+  Standing { counts: tally.counts, log_looks: highest + looks.ln(), shares }
 }
 
 spec fn Model.was_shown(self, query: Str, item: Str) -> Bool {

@@ -1,4 +1,4 @@
-// Terms that only serve the proofs about groups and rankings.
+// Terms that only serve the proofs about groups, tallies and rankings.
 
 part of fitting
 
@@ -16,6 +16,14 @@ spec fn Model.are_positions_in(self, placements: Placements, group: Int, positio
     and every position, _ in placements {
       if @is_in(position, group) { positions.has(position) }
     }
+}
+
+// Whether the item was shown in the tally's group, and the tally has just its counts from there.
+spec fn Model.is_exact_tally(self, query: Str, item: Str, tally: Tally) -> Bool {
+  @was_shown_in(query, item, tally.group)
+    and @log.adds_up_to(tally.counts, query, item, position => @is_in(position, tally.group))
+    and tally.parts.size == tally.positions.size
+    and every position in tally.positions { @is_in(position, tally.group) }
 }
 
 // Whether these are just the estimates of one group, with each item once.

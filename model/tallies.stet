@@ -1,0 +1,123 @@
+// An item's counts, group by group. Its estimates and its standings are both made from these.
+
+part of fitting
+
+// What the log holds of an item in one group.
+data Tally {
+  group: Size,
+  // Where it was shown in the group, from the top down, and its counts at each.
+  positions: List<Int>,
+  parts: List<Counts>,
+  // The total of those.
+  counts: Counts,
+}
+
+// A position, with its group.
+data Spot { group: Size, position: Int }
+
+// One tally for each group that the item was shown in, from the top group down.
+fn Model.tallies(self, query: Str, item: Str, placements: Placements) -> List<Tally> {
+  proved require @are_placements(query, item, placements)
+
+  claim result.size > 0
+  claim every tally in result { @is_exact_tally(query, item, tally) }
+  claim every position, _ in placements {
+    any tally in result { @is_in(position, tally.group) }
+  }
+
+  claim every at in 0..result.size {
+    every above in 0..at { result[above].group < result[at].group }
+  }
+
+  spots = @sorted_spots(placements)
+  var tallies = List<Tally>(), start: Size = 0
+  for at, spot in spots {
+    // The spots from `start` are those of one group, and all before them are tallied.
+    invariant start <= at and (at < spots.size or start == at)
+    invariant if at < spots.size {
+      every other in 0..at { (other >= start) == (spots[other].group == spots[at].group) }
+    }
+
+    invariant every done in 0..start {
+      any tally in tallies { tally.group == spots[done].group }
+    }
+
+    invariant if at < spots.size {
+      every tally in tallies { tally.group < spots[at].group }
+    }
+
+    invariant every tally in tallies { @is_exact_tally(query, item, tally) }
+    invariant every lower in 0..tallies.size {
+      every above in 0..lower { tallies[above].group < tallies[lower].group }
+    }
+
+    if spots.get(at + 1) is some(next) and next.group == spot.group { continue }
+    positions = spots[start..at + 1].map(other => other.position)
+    prove every other in start..at + 1 { positions[other - start] == spots[other].position }
+    tallies.push(@tally(query, item, placements, spot.group, positions))
+    start = at + 1
+  }
+
+  prove placements.has(spots[0].position)
+  tallies
+}
+
+// Where an item was shown, with each group's spots together. Going from the top down within a group
+// makes the sums round the same way, whatever order the lists were recorded in.
+fn Model.sorted_spots(self, placements: Placements) -> List<Spot> {
+  proved require were_all_shown(placements, @group_tops.size)
+
+  claim result.size > 0 and result.all_distinct(spot => spot.position)
+  claim every spot in result {
+    placements.has(spot.position) and @is_in(spot.position, spot.group)
+  }
+
+  claim every position, _ in placements {
+    any spot in result { spot.position == position }
+  }
+
+  claim every at in 0..result.size {
+    every above in 0..at { result[above].group <= result[at].group }
+  }
+
+  var spots = List<Spot>()
+  spots.reserve(placements.size)
+  for position, _ in placements {
+    invariant spots.all_distinct(spot => spot.position)
+    invariant every spot in spots { not _rest.has(spot.position) }
+
+    spots.push(Spot { group: @group_tops[position - 1], position })
+  }
+
+  spots.sort_by_int(spot => spot.position)
+  spots.sort_by_int(spot => spot.group)
+  spots
+}
+
+fn Model.tally(
+  self,
+  _query: Str,
+  _item: Str,
+  placements: Placements,
+  group: Size,
+  take positions: List<Int>,
+) -> Tally {
+  proved require @are_placements(_query, _item, placements)
+  proved require @are_positions_in(placements, group, positions)
+
+  claim result.group == group and @is_exact_tally(_query, _item, result)
+
+  parts = positions.map(position => placements[position])
+  counts = total(parts)
+  proof total_is_exact(
+    @log,
+    _query,
+    _item,
+    position => @is_in(position, group),
+    positions,
+    parts,
+    counts,
+  )
+  prove @log.counts_at(_query, _item, positions[0]).impressions > 0 and @is_in(positions[0], group)
+  Tally { group, positions, parts, counts }
+}
