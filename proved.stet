@@ -1,4 +1,8 @@
 // Rules that span several calls, stated as a user of the package would see them.
+//
+// A promise about one call is a claim at the top of that function. In model/, those on counts are
+// in click_log.stet, on groups in fitting.stet, on appeals and rankings in ranking.stet, on ranges
+// in ranges.stet, on verdicts in verdicts.stet and on the safe list in serving.stet.
 
 import ./model/click_log { ClickLog }
 import ./model/fitting { Caution, Model }
@@ -54,4 +58,18 @@ pub proof fn either_order_gives_one_verdict(
   caution: Caution,
 ) {
   claim model.compare_items(query, a, b, caution) == model.compare_items(query, b, a, caution)
+}
+
+pub proof fn pins_outside_the_list_change_nothing(
+  model: Model,
+  query: Str,
+  items: [Str],
+  caution: Caution,
+  pinned: [Int],
+) {
+  require every position in pinned { position < 1 or position > items.size }
+
+  claim if model.safe_list(query, items, caution, pinned) returns with_pins {
+    if model.safe_list(query, items, caution) returns without { with_pins == without }
+  }
 }

@@ -3,7 +3,7 @@
 // This has a release prove each index and each Chance here, and in the parts.
 must only panic explicitly
 
-part comparing, ordering, ranking, serving, tallies, verdicts, lemmas/estimates, lemmas/moves
+part caution, ordering, ranges, ranking, serving, tallies, verdicts, lemmas/estimates, lemmas/moves
 
 import ./chance { Chance, Ratio, chance_from, ratio_from_log, ratio_of }
 import ./click_log {

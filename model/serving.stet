@@ -71,22 +71,6 @@ spec fn is_win_for(verdict: Verdict, item: Str) -> Bool {
   verdict is :clearly_better(winner) and winner == item
 }
 
-pub proof fn pins_outside_the_list_change_nothing(
-  model: Model,
-  query: Str,
-  items: [Str],
-  caution: Caution,
-  pinned: [Int],
-) {
-  require every position in pinned { position < 1 or position > items.size }
-
-  claim if model.safe_list(query, items, caution, pinned) returns with_pins {
-    if model.safe_list(query, items, caution) returns without { with_pins == without }
-  }
-
-  prove pin_flags(items.size, pinned) == pin_flags(items.size, [])
-}
-
 // Whether each position of the list is pinned, from the top down.
 fn pin_flags(size: Size, pinned: [Int]) -> List<Bool> {
   claim result.size == size and every at, flag in result { flag == pinned.has(at + 1) }

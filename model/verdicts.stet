@@ -154,7 +154,3 @@ spec fn Model.has_little_doubt(self, a: Standing, b: Standing, caution: Caution)
   doubt = @doubts.variance(contrast(a.shares, b.shares)).sqrt()
   caution == 0.0 or doubt == 0.0 or caution * doubt <= 1.2 + 1e-9
 }
-
-proof fn margins_grow_with_variance(caution: Caution, less: F64, more: F64) {
-  claim if 0.0 <= less <= more { margin_for(caution, less) <= margin_for(caution, more) }
-}

@@ -2,11 +2,6 @@
 
 part of fitting
 
-// How many standard errors to allow for luck.
-pub type Caution = F64 where it >= 0.0
-
-const default_caution: Caution = 2.0
-
 pub data Range { ratio: Ratio, low: Ratio, high: Ratio }
 
 // How many times as often the first position is examined as the second, or none if they aren't
@@ -28,9 +23,4 @@ pub fn Model.compare_positions(
     low: ratio_from_log(lead - margin),
     high: ratio_from_log(lead + margin),
   }
-}
-
-// Either can be infinite, and 0 times that wouldn't be a number.
-fn margin_for(caution: Caution, variance: F64) -> F64 {
-  if caution == 0.0 or variance == 0.0 { 0.0 } else { caution * variance.sqrt() }
 }
