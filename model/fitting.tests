@@ -2,7 +2,7 @@ import random
 import ./helpers { are_near, record_many }
 
 // The top two positions are swapped now and then, and the third never changes.
-fn boots_log() -> ClickLog {
+fn two_group_log() -> ClickLog {
   var log = ClickLog()
   record_many(edit log, "boots", 100, [("red", 40), ("blue", 20), ("green", 5)])
   record_many(edit log, "boots", 20, [("blue", 16), ("red", 2), ("green", 1)])
@@ -10,7 +10,7 @@ fn boots_log() -> ClickLog {
 }
 
 test "the curve comes in groups, and a position that's alone has no estimate" {
-  [linked, alone] = Model.fit(boots_log()).groups() else panic("there should be two groups")
+  [linked, alone] = Model.fit(two_group_log()).groups() else panic("there should be two groups")
   expect linked.top == 1 and linked.curve.map(point => point.position) == [1, 2]
   expect are_near(linked.curve.filter_map(point => point.examination), [1.0, 0.25], 1e-5)
   expect alone == Group {
@@ -22,33 +22,33 @@ test "the curve comes in groups, and a position that's alone has no estimate" {
 }
 
 test "only positions of one group are comparable" {
-  model = Model.fit(boots_log())
+  model = Model.fit(two_group_log())
   expect model.are_comparable(1, 2) and model.are_comparable(2, 1) and model.are_comparable(3, 3)
   expect not model.are_comparable(2, 3)
 }
 
 test "a position that was never shown is comparable with nothing" {
-  model = Model.fit(boots_log())
+  model = Model.fit(two_group_log())
   position = each(0, 4, Int.min_value())
   expect model.group_of(position) is none
   expect not model.are_comparable(position, position) and not model.are_comparable(1, position)
 }
 
 test "asking for stronger links splits a group" {
-  expect Model.fit(boots_log(), Options { link_clicks: 16 }).are_comparable(1, 2)
-  expect not Model.fit(boots_log(), Options { link_clicks: 17 }).are_comparable(1, 2)
+  expect Model.fit(two_group_log(), Options { link_clicks: 16 }).are_comparable(1, 2)
+  expect not Model.fit(two_group_log(), Options { link_clicks: 17 }).are_comparable(1, 2)
 }
 
 test "a model isn't changed by what's recorded later" {
-  var log = boots_log()
+  var log = two_group_log()
   model = Model.fit(log)
   log.record("boots", ["green", "red", "blue"], [1])
-  expect model.log == boots_log() and not model.are_comparable(1, 3)
+  expect model.log == two_group_log() and not model.are_comparable(1, 3)
   expect Model.fit(log).are_comparable(1, 3)
 }
 
 expect Model.fit(ClickLog()).groups().is_empty()
-expect Model.fit(boots_log(), Options { max_rounds: 1 }) fails NotSettled { max_rounds: 1 }
+expect Model.fit(two_group_log(), Options { max_rounds: 1 }) fails NotSettled { max_rounds: 1 }
 
 test "a chain of near ties doesn't carry an item above one that's clearly better" {
   rows: List<(Text, Chance)> = [("a", 0.499_999_999_3), ("b", 0.499_999_999_65), ("c", 0.5)]

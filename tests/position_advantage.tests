@@ -3,6 +3,7 @@
 import random
 import relevance { ClickLog, Model, Options }
 import ../model/helpers { are_near, record_many }
+import ./ranked { ranked_boots, unsmoothed }
 
 // Appeals are in tenths, so that each item can get exactly the clicks that it's due.
 type Tenths = Int where 0 <= it <= 10
@@ -29,11 +30,6 @@ fn show_pair(edit log: ClickLog, advantage: Few, batches: Few, rows: [(Text, Ten
   ])
 }
 
-fn ranked_boots(log: ClickLog, options: Options) -> (List<Text>, List<F64>) {
-  [ranking] = Model.fit(log, options).rankings("boots") else panic("there should be one group")
-  (ranking.items.map(entry => entry.item), ranking.items.map(entry => F64(entry.chance)))
-}
-
 test "with smoothing off, the more attractive item leads from either position" (
   advantage: Few,
   average: Few,
@@ -43,7 +39,7 @@ test "with smoothing off, the more attractive item leads from either position" (
 ) {
   var log = background(advantage, average)
   show_pair(edit log, advantage, batches, [("top", top), ("low", low)])
-  (names, _) = ranked_boots(log, Options { smoothing: 0 })
+  (names, _) = ranked_boots(log, unsmoothed)
   expect names[0] == if top > low { "top" } else { "low" }
 }
 
@@ -112,7 +108,7 @@ test "a lead of 0.8 to 0.6 is held back on five looks, and comes through on ten"
   record_many(edit log, "hats", 10_000, [("beret", 2000), ("cap", 200)])
 
   record_many(edit log, "boots", 50, [("top", 30), ("low", 4)])
-  (raw_names, raw_chances) = ranked_boots(log, Options { smoothing: 0 })
+  (raw_names, raw_chances) = ranked_boots(log, unsmoothed)
   expect raw_names == ["low", "top"] and are_near(raw_chances, [0.8, 0.6], 1e-9)
   (names, chances) = ranked_boots(log, Options {})
   expect names == ["top", "low"] and are_near(chances, [0.5637, 0.5005], 1e-4)
@@ -140,7 +136,7 @@ test "the default smoothing leaves fewer better items stuck below worse ones tha
   }
 
   smoothed = Model.fit(log)
-  raw = Model.fit(log, Options { smoothing: 0 })
+  raw = Model.fit(log, unsmoothed)
   expect better_below.count(query => smoothed.rankings(query)[0].items[0].item == "top")
     < better_below.count(query => raw.rankings(query)[0].items[0].item == "top")
 }

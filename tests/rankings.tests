@@ -1,10 +1,6 @@
-import relevance { ClickLog, Counts, Estimate, Model, Options, Ranking }
+import relevance { ClickLog, Counts, Estimate, Model, Options }
 import ../model/helpers { are_near, record_at, record_many }
-
-const unsmoothed = Options { smoothing: 0 }
-
-fn names(ranking: Ranking) -> List<Text> { ranking.items.map(estimate => estimate.item) }
-fn chances(ranking: Ranking) -> List<F64> { ranking.items.map(estimate => F64(estimate.chance)) }
+import ./ranked { chances_of, names_of, unsmoothed }
 
 test "an item that has more clicks only because it's on top is ranked below a better one" {
   var log = ClickLog()
@@ -13,8 +9,8 @@ test "an item that has more clicks only because it's on top is ranked below a be
   expect log.counts("boots", "red").clicks > log.counts("boots", "blue").clicks
 
   rankings = Model.fit(log, unsmoothed).rankings("boots")
-  expect rankings.map(names) == [["blue", "red"]]
-  expect are_near(chances(rankings[0]), [0.8, 0.4], 1e-5)
+  expect rankings.map(names_of) == [["blue", "red"]]
+  expect are_near(chances_of(rankings[0]), [0.8, 0.4], 1e-5)
   expect rankings[0].items.all(estimate => estimate.is_corrected)
 }
 
@@ -24,15 +20,15 @@ test "one query's swaps correct another query whose list never changes" {
   record_many(edit log, "boots", 10, [("blue", 0), ("red", 2)])
   record_many(edit log, "hats", 100, [("cap", 30), ("beret", 15)])
   rankings = Model.fit(log, unsmoothed).rankings("hats")
-  expect rankings.map(names) == [["beret", "cap"]]
-  expect are_near(chances(rankings[0]), [0.6, 0.3], 1e-5)
+  expect rankings.map(names_of) == [["beret", "cap"]]
+  expect are_near(chances_of(rankings[0]), [0.6, 0.3], 1e-5)
 }
 
 test "items at positions that can't be compared aren't ranked against each other" {
   var log = ClickLog()
   record_many(edit log, "boots", 10, [("red", 5), ("blue", 9)])
   rankings = Model.fit(log).rankings("boots")
-  expect rankings.map(names) == [["red"], ["blue"]]
+  expect rankings.map(names_of) == [["red"], ["blue"]]
   expect rankings[0].items == [
     Estimate {
       item: "red",
@@ -50,7 +46,7 @@ test "an item that was shown in two groups has an estimate in each" {
   record_many(edit log, "boots", 4, [("blue", 1), ("red", 0)])
   record_many(edit log, "boots", 10, [("red", 5)])
   model = Model.fit(log, unsmoothed)
-  expect model.rankings("boots").map(names) == [["red", "blue"], ["red"]]
+  expect model.rankings("boots").map(names_of) == [["red", "blue"], ["red"]]
 
   :known(estimates) = model.appeal("boots", "red") else panic("red was shown")
   expect estimates.map(estimate => (estimate.group, estimate.counts.impressions))
@@ -75,9 +71,9 @@ test "one lucky click doesn't put an item first, unless smoothing is off" {
 
   // The average appeal is 100 in 500, so each item starts with 1 click in 5 looks.
   ranking = Model.fit(log).rankings("boots")[0]
-  expect names(ranking) == ["steady", "lucky", "dull"]
-  expect are_near(chances(ranking), [50.0 / 104.0, 2.0 / 6.0, 51.0 / 405.0], 1e-12)
-  expect names(Model.fit(log, unsmoothed).rankings("boots")[0]) == ["lucky", "steady", "dull"]
+  expect names_of(ranking) == ["steady", "lucky", "dull"]
+  expect are_near(chances_of(ranking), [50.0 / 104.0, 2.0 / 6.0, 51.0 / 405.0], 1e-12)
+  expect names_of(Model.fit(log, unsmoothed).rankings("boots")[0]) == ["lucky", "steady", "dull"]
 }
 
 test "a click at a rarely examined position can take a score above 1, but not a chance" {
@@ -86,18 +82,18 @@ test "a click at a rarely examined position can take a score above 1, but not a 
   record_many(edit log, "boots", 100, [("blue", 0), ("red", 5)])
   log.record("hats", ["cap", "beret"], [2])
   raw = Model.fit(log, unsmoothed).rankings("hats")[0]
-  expect chances(raw) == [1.0, 0.0]
+  expect chances_of(raw) == [1.0, 0.0]
   expect are_near(raw.items.map(estimate => F64(estimate.score)), [10.0, 0.0], 1e-5)
 
   average = 56.0 / (201.0 + 10.1)
-  smoothed = chances(Model.fit(log).rankings("hats")[0])
+  smoothed = chances_of(Model.fit(log).rankings("hats")[0])
   expect are_near(smoothed, [(1.0 + 5.0 * average) / 5.1, 5.0 * average / 6.0], 1e-5)
 }
 
 test "ties go by name, and not by what was shown first" {
   var log = ClickLog()
   for item in ["c", "a", "b"] { record_many(edit log, "boots", 2, [(item, 1)]) }
-  expect Model.fit(log).rankings("boots").map(names) == [["a", "b", "c"]]
+  expect Model.fit(log).rankings("boots").map(names_of) == [["a", "b", "c"]]
 }
 
 test "chances stay in range when the curve rises further than a float can hold" {
@@ -143,7 +139,7 @@ test "queries and items are matched, and names are ordered, by their exact text"
   var log = ClickLog()
   for item in ["red", "Red", "9", "10"] { log.record("q", [item], []) }
   model = Model.fit(log)
-  expect model.rankings("q").map(names) == [["10", "9", "Red", "red"]]
+  expect model.rankings("q").map(names_of) == [["10", "9", "Red", "red"]]
   expect model.appeal("q", each("RED", "red ")) == :unknown
   expect model.appeal("Q", "red") == :unknown
 }
@@ -153,13 +149,13 @@ test "an unclicked query can change a ranking through smoothing, but not a verdi
   record_many(edit log, "q", 100, [("old", 40)])
   record_many(edit log, "q", 1, [("new", 1)])
   before = Model.fit(log)
-  expect before.rankings("q").map(names) == [["new", "old"]]
-  expect are_near(chances(before.rankings("q")[0]), [0.5050, 0.4003], 5e-5)
+  expect before.rankings("q").map(names_of) == [["new", "old"]]
+  expect are_near(chances_of(before.rankings("q")[0]), [0.5050, 0.4003], 5e-5)
 
   record_many(edit log, "crawl", 1000, [("x", 0)])
   after = Model.fit(log)
-  expect after.rankings("q").map(names) == [["old", "new"]]
-  expect are_near(chances(after.rankings("q")[0]), [0.3827, 0.1977], 5e-5)
+  expect after.rankings("q").map(names_of) == [["old", "new"]]
+  expect are_near(chances_of(after.rankings("q")[0]), [0.3827, 0.1977], 5e-5)
 
   for model in [before, after] {
     expect model.compare_items("q", "old", "new") == :too_close

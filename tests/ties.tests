@@ -3,11 +3,10 @@
 
 import relevance { ClickLog, Model, Options }
 import ../model/helpers { are_near, record_at, record_many }
-
-const unsmoothed = Options { smoothing: 0 }
+import ./ranked { chances_of, names_of, unsmoothed }
 
 fn ranked_names(model: Model, query: Str) -> List<List<Text>> {
-  model.rankings(query).map(ranking => ranking.items.map(estimate => estimate.item))
+  model.rankings(query).map(names_of)
 }
 
 test "a tie across positions goes by name, and not by which was shown higher" {
@@ -17,11 +16,7 @@ test "a tie across positions goes by name, and not by which was shown higher" {
   record_many(edit log, "boots", 10, [(lower, 3), (upper, 1)])
   model = Model.fit(log, each(unsmoothed, Options {}))
   expect ranked_names(model, "boots") == [["a", "b"]]
-  expect are_near(
-    model.rankings("boots")[0].items.map(entry => F64(entry.chance)),
-    [0.3, 0.3],
-    1e-9,
-  )
+  expect are_near(chances_of(model.rankings("boots")[0]), [0.3, 0.3], 1e-9)
 }
 
 type Few = Int where 1 <= it <= 9

@@ -3,13 +3,8 @@
 
 import relevance { ClickLog, Model, Options }
 import ../model/helpers { are_near, record_at, record_many }
-
-const unsmoothed = Options { smoothing: 0 }
-
-fn ranked_boots(log: ClickLog, options: Options) -> (List<Text>, List<F64>) {
-  ranking = Model.fit(log, options).rankings("boots")[0]
-  (ranking.items.map(entry => entry.item), ranking.items.map(entry => F64(entry.chance)))
-}
+import ./logs { weak_link_log }
+import ./ranked { chances_of, names_of, ranked_boots, unsmoothed }
 
 test "one lucky click on a hat, at a new position, leaves the boots as they were" {
   var log = ClickLog()
@@ -30,8 +25,10 @@ test "impressions at a position count once it's linked" {
   record_many(edit log, "boots", 10, [("blue", 5)])
   record_many(edit log, "boots", 1000, [("ad", 0), ("blue", 0)])
   record_many(edit log, "hats", 1000, [("cap", 10)])
-  before = ranked_boots(log, unsmoothed)
-  expect before.0 == ["blue", "red", "ad"] and are_near(before.1, [0.5, 0.45, 0.0], 1e-9)
+  [before, _] =
+    Model.fit(log, unsmoothed).rankings("boots") else panic("there should be two groups")
+  expect names_of(before) == ["blue", "red", "ad"]
+  expect are_near(chances_of(before), [0.5, 0.45, 0.0], 1e-9)
 
   log.record("hats", ["fez", "cap"], [2])
   after = ranked_boots(log, unsmoothed)
@@ -52,17 +49,12 @@ test "one lucky click above two boots doesn't put the one with more clicks first
 }
 
 test "on a small log, a weak link lets smoothing lose a clear lead, unless links need more clicks" {
-  var log = ClickLog()
-  record_many(edit log, "boots", 100, [("ad", 0), ("red", 40), ("suede", 20)])
-  record_many(edit log, "boots", 20, [("ad", 0), ("suede", 16), ("red", 2)])
-  record_at(edit log, "hats", "cap", position: 1, times: 1, clicks: 1)
-  record_at(edit log, "hats", "cap", position: 2, times: 100, clicks: 1)
+  log = weak_link_log()
   expect ranked_boots(log, unsmoothed).0 == ["suede", "red", "ad"]
   expect ranked_boots(log, Options {}).0 == ["red", "suede", "ad"]
 
   rankings = Model.fit(log, Options { link_clicks: 2 }).rankings("boots")
-  expect rankings.map(ranking => ranking.items.map(entry => entry.item))
-    == [["ad"], ["suede", "red"]]
+  expect rankings.map(names_of) == [["ad"], ["suede", "red"]]
 }
 
 type Tenths = Int where 1 <= it <= 10
