@@ -1,28 +1,20 @@
 // Fits a log that's too large for the ordinary tests, with the default options.
 
-import random
-import relevance { ClickLog, Model }
-import ./support/traffic { check }
+import relevance { Model }
+import ./support/traffic { Traffic, check }
 
 const list_count = 200_000
 const query_count = 20_000
 const list_size = 10
 
 fn main() {
-  var log = ClickLog(), rng = random.new(1), clicks = 0
-  items = List.filled_by(list_size, at => "item {at}")
+  var shop = Traffic()
   for number in 0..list_count {
-    var shown = copy items, clicked = List<Int>()
-    shown.swap(rng.below(list_size), rng.below(list_size))
-    for position in 1..=list_size {
-      if rng.chance(0.3 / F64(position)) { clicked.push(position) }
-    }
-
-    log.record("query {number % query_count}", shown, clicked)
-    clicks += clicked.size
+    order = shop.swapped_order(list_size)
+    shop.show("query {number % query_count}", order, (_, position) => 0.3 / F64(position))
   }
 
-  model = Model.fit(log)
+  model = Model.fit(shop.log)
   [group] = model.groups() else panic("there should be one group")
   for point in group.curve {
     examination = point.examination else panic("every position is linked")
@@ -37,5 +29,5 @@ fn main() {
     estimates.sum(estimate => estimate.counts.impressions) == list_count * list_size,
     "every impression is counted",
   )
-  check(estimates.sum(estimate => estimate.counts.clicks) == clicks, "every click is counted")
+  check(estimates.sum(estimate => estimate.counts.clicks) == shop.clicks, "every click is counted")
 }

@@ -2,56 +2,40 @@
 // have very long lists. Inverting the curve's whole matrix, or solving it again for each verdict,
 // would take hours here.
 
-import random
-import relevance { ClickLog, Model }
-import ./support/traffic { check, names }
+import relevance { Model }
+import ./support/traffic { Deadline, Traffic, check, names, plain_order }
 
 const query_count = 100_000
 const page_size = 10
 const long_size = 10_000
 
-fn record_search(
-  edit log: ClickLog,
-  edit rng: random.Rng,
-  query: Str,
-  order: [Int],
-  appeals: [F64],
-) {
-  var clicked = List<Int>()
-  for at, item in order {
-    examination = 0.5 + 0.5 / F64(at + 1)
-    if rng.chance(examination * appeals[item]) { clicked.push(at + 1) }
-  }
-
-  log.record(query, names(order), clicked)
-}
+fn examination(position: Int) -> F64 { 0.5 + 0.5 / F64(position) }
 
 // `swap_chance` is how often a short list has two items swapped. At 0, only the long lists link.
 fn serve_all(swap_chance: F64) {
-  var log = ClickLog(), rng = random.new(1)
-  today = List.filled_by(page_size, item => Int(item))
-  appeals = List.filled_by(query_count, _ => List.filled_by(page_size, _ => rng.float()))
+  var shop = Traffic()
+  today = plain_order(page_size)
+  appeals = List.filled_by(query_count, _ => List.filled_by(page_size, _ => shop.rng.float()))
   for query in 0..query_count {
     for _ in 0..1 + query % 40 {
-      var order = copy today
-      if rng.chance(swap_chance) { order.swap(rng.below(page_size), rng.below(page_size)) }
-      record_search(edit log, edit rng, "{query}", order, appeals[query])
+      order = if shop.rng.chance(swap_chance) { shop.swapped_order(page_size) } else { today }
+      shop.show("{query}", order, (item, position) => examination(position) * appeals[query][item])
     }
   }
 
-  var long = List.filled_by(long_size, item => Int(item))
+  var long = plain_order(long_size)
   for _ in 0..30 {
-    rng.shuffle(edit long)
-    record_search(edit log, edit rng, "long", long, List.filled(long_size, 0.9))
+    shop.rng.shuffle(edit long)
+    shop.show("long", long, (_, position) => examination(position) * 0.9)
   }
 
-  model = Model.fit(log)
+  model = Model.fit(shop.log)
   range = model.compare_positions(long_size, 1, caution: 4.0) else panic("the ends are linked")
   check(range.low < 0.5 < range.high, "the range holds the truth")
 
-  started = Clock.monotonic()
+  deadline = Deadline("a safe list for each query", 60s)
   lists = List.filled_by(query_count, query => model.safe_list("{query}", names(today)))
-  check(Clock.monotonic() - started < 60s, "the safe lists take seconds")
+  deadline.check()
 
   var better = 0, worse = 0
   for query, list in lists {
@@ -73,10 +57,10 @@ fn serve_all(swap_chance: F64) {
 }
 
 fn serve_with_pins(model: Model, today: [Int], pinned: [Int]) {
-  started = Clock.monotonic()
+  deadline = Deadline("a safe list with pins for each query", 60s)
   lists =
     List.filled_by(query_count, query => model.safe_list("{query}", names(today), pinned: pinned))
-  check(Clock.monotonic() - started < 60s, "the safe lists with pins take seconds")
+  deadline.check()
 
   for list in lists {
     check(list.sorted() == names(today), "a safe list has just the items that were given")

@@ -6,18 +6,31 @@ import relevance { ClickLog, Model }
 // What's timed takes about a second at most, so this leaves room for a slow or busy machine.
 pub const a_few_seconds = 10s
 
-pub type Traffic { pub readonly log: ClickLog, rng: random.Rng }
+pub type Traffic {
+  pub readonly log: ClickLog,
+  // Counted apart from the log, so that the log can be checked against it.
+  pub readonly clicks: Int = 0,
+  pub rng: random.Rng,
+}
 
 pub fn Traffic.new() -> Traffic { Traffic { log: ClickLog(), rng: random.new(1) } }
 
-// `chance` is given an item and its position.
-fn Traffic.show(edit self, query: Str, order: [Int], chance: fn(Int, Int) -> F64) {
+// Shows one list, and simulates its clicks. `chance` is given an item and its position.
+pub fn Traffic.show(edit self, query: Str, order: [Int], chance: fn(Int, Int) -> F64) {
   var clicked = List<Int>()
   for at, item in order {
     if @rng.chance(chance(item, at + 1)) { clicked.push(at + 1) }
   }
 
   @log.record(query, names(order), clicked)
+  @clicks += clicked.size
+}
+
+// The plain order, with any two of its items swapped.
+pub fn Traffic.swapped_order(edit self, items: Size) -> List<Int> {
+  var order = plain_order(items)
+  order.swap(@rng.below(items), @rng.below(items))
+  order
 }
 
 pub fn Traffic.add_unclicked(edit self, query: Str, order: [Int]) {
