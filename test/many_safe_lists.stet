@@ -18,7 +18,12 @@ fn serve_all(swap_chance: F64) {
   appeals = List.filled_by(query_count, _ => List.filled_by(page_size, _ => shop.rng.float()))
   for query in 0..query_count {
     for _ in 0..1 + query % 40 {
-      order = if shop.rng.chance(swap_chance) { shop.swapped_order(page_size) } else { today }
+      order = if shop.rng.chance(swap_chance) {
+        shop.swapped_order(page_size)
+      } else {
+        plain_order(page_size)
+      }
+
       shop.show("{query}", order, (item, position) => examination(position) * appeals[query][item])
     }
   }

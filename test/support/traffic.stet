@@ -1,7 +1,7 @@
-// Kinds of traffic for the scripts to mix, and ways to time a model. Items are numbered from 0.
+// Kinds of traffic for the scripts to mix, and a way to time them. Items are numbered from 0.
 
 import random
-import relevance { ClickLog, Model }
+import relevance { ClickLog }
 
 // What's timed takes about a second at most, so this leaves room for a slow or busy machine.
 pub const a_few_seconds = 10s
@@ -77,25 +77,6 @@ pub fn Traffic.add_restless_page(edit self, items: Size, reach: F64) {
     places = List.filled_by(items, item => F64(item) + reach * @rng.float())
     @show("restless", plain_order(items).sorted_by(item => places[item]), (_, _) => 0.5)
   }
-}
-
-// Fits a log, and asks for every position's range against the top.
-pub fn draw_curve(log: ClickLog, deadline: Deadline) {
-  model = Model.fit(log)
-  for position in 2..=log.positions.size {
-    range = model.compare_positions(position, 1) else panic("every position is linked")
-    check(0.0 < range.low < range.ratio < range.high, "a range has some doubt, and a finite one")
-    deadline.check()
-  }
-}
-
-// Asks for a safe list of ten, for the shuffled queries in turn.
-pub fn serve(model: Model, queries: Size, calls: Size, deadline: Deadline) -> List<List<Text>> {
-  List.filled_by(calls, call => {
-    list = model.safe_list("{call % queries}", ["9", "0", "8", "1", "7", "2", "6", "3", "5", "4"])
-    deadline.check()
-    list
-  })
 }
 
 pub type Deadline { job: Text, limit: Duration, started: MonotonicTime }
