@@ -1,12 +1,15 @@
 # Relevance Behind the Clicks
-A Stet package that separates an item's appeal from the advantage of its position, using logs of
-displayed lists and clicks, and says where the logs can't tell them apart.
+Top results get clicked partly because they are on top, so ranking by clicks only entrenches them.
+This Stet package separates an item's appeal from the advantage of its position, using your logs of
+displayed lists and clicks. It also says where the logs can't tell the two apart.
 
 ## Using it
-Add it to a project with `stet add PATH/TO/THIS/FOLDER search/relevance`.
+Add it to a project with `stet add PATH/TO/THIS/FOLDER search/relevance`. If you have no project yet,
+`stet new . tool empty` makes one in an empty folder.
 
-To serve results, hand `safe_list` the list that you'd show today. It comes back changed only where
-the logs are clear. Don't serve `rankings`: they come in pieces, and their leads may be luck.
+Record the lists that you've shown, fit a model, and hand `safe_list` the list that you'd show today.
+It comes back changed only where the logs are clear. To try that, save this program as src/main.stet
+in your project, and run `stet run src/main.stet`.
 
 ```stet
 import search/relevance { ClickLog, Model }
@@ -56,90 +59,98 @@ Position 2 is examined 0.25 times as often (0.20 to 0.32)
 For a fuller example, `stet run demo/main.stet` simulates shoppers and prints the estimates beside
 the truth.
 
+## The terms that it uses
+A click is taken to need two independent things: someone examines the position, and the item appeals
+to someone with that query.
+
+- The **curve** says how often each position is examined. A fit alternately estimates the curve and
+  the items' appeals, in rounds, until they settle.
+- An item that was clicked at two positions for one query **links** them. Its appeal is the same at
+  both, so it shows how the positions differ.
+- A **group** is a set of positions that chains of links connect. Positions can be compared only
+  within a group, and so can the items that were shown there.
+- An **impression** is one showing of an item. Its **looks** are its impressions, weighted by how often
+  their positions are examined. An impression at the group's top position is one look.
+- An item's **score** is its clicks per look, after **smoothing** has moved that
+  `smoothing / (looks + smoothing)` of the way to its group's average. Its **chance** is the score, up
+  to 1. That's its chance of a click at the group's top position, even if another is examined more.
+- **Doubt** is how unsure the curve is. It's the standard error in the logarithm of the ratio of two
+  positions' examinations, or of two items' looks.
+- **Caution** is how many standard errors you want to allow for luck.
+- An item has a **lead** over another in a group if it has more clicks per look there, by more than
+  luck and doubt explain at your caution. Smoothing plays no part. NOTES.md has the formula.
+- An item is **clearly better** than another if it leads in some group, and the other leads in none.
+
+## The calls
 | Call | What it does |
 |-|-|
-| `log.record(query, shown, clicked)` | Counts one list. Fails with `NoSuchPosition` if a click is outside it. |
-| `log.counts(query, item)` | Exact impressions and clicks. See also `counts_at` and `position_counts`. |
-| `Model.fit(log, options)` | Fits a snapshot of the log, kept as `model.log`. Fails with `NotSettled` if the rounds run out. |
-| `model.safe_list(query, items, caution, pinned)` | Your list, with each item moved up past those that it's clearly better than. Items at the `pinned` positions stay there. Any list is accepted. |
-| `model.compare_items(query, a, b, caution)` | `:clearly_better(item)`, `:too_close`, `:not_comparable` or `:unknown`. |
-| `model.compare_positions(a, b, caution)` | How many times as often `a` is examined as `b`, as a `ratio`, a `low` and a `high`. None if they aren't comparable. |
-| `model.rankings(query)` | The query's items, best first, in one ranking for each group of positions. |
-| `model.appeal(query, item)` | `:unknown`, or `:known` with an estimate for each group that it was shown in. |
-| `model.groups()` | The groups of comparable positions, each with its piece of the position curve. |
-| `model.are_comparable(a, b)` | Whether two positions are in one group. See also `group_of`. |
+| `log.record(query, shown, clicked)` | It counts one list, or fails with `NoSuchPosition` if a click is outside it. |
+| `log.counts(query, item)` | It gives the exact impressions and clicks. See also `counts_at` and `position_counts`. |
+| `Model.fit(log, options)` | It fits a snapshot of the log, kept as `model.log`, or fails with `NotSettled` if the rounds run out. |
+| `model.safe_list(query, items, caution, pinned)` | It moves each item up past those that it's clearly better than. Items at the `pinned` positions stay there. Any list is accepted, for any query. |
+| `model.compare_items(query, a, b, caution)` | It gives a verdict, which is `:clearly_better(item)`, `:too_close`, `:not_comparable` or `:unknown`. |
+| `model.compare_positions(a, b, caution)` | It says how many times as often `a` is examined as `b`, as a `ratio` with a range from `low` to `high`. It gives none if they aren't comparable. |
+| `model.rankings(query)` | It ranks the query's items by score, in one ranking for each group. |
+| `model.appeal(query, item)` | It gives `:unknown`, or `:known` with an estimate (counts, score and chance) for each group that the item was shown in. |
+| `model.groups()` | It lists the groups, each with its piece of the curve. A group's most examined position is taken as 1. |
+| `model.are_comparable(a, b)` | It says whether two positions are in one group. See also `group_of`. |
 
-`caution` is how many standard errors to allow for luck. It's any number from 0 up, and 2 if you
-leave it out. `pinned` is a list of positions in any order, and is empty if you leave it out. The top
-is 1, and a position that the list doesn't have pins nothing.
+`caution` is any number from 0 up, and is 2 if you leave it out. `pinned` is a list of positions in any
+order, and is empty if you leave it out. The top is 1, and a position that the list doesn't have pins
+nothing. Options are passed as in `Model.fit(log, Options { link_clicks: 2 })`.
 
 | Option | Default | Meaning |
 |-|-|-|
-| `link_clicks` | 1 | The clicks that an item needs at each of two positions to link them. |
+| `link_clicks` | 1 | An item needs this many clicks at each of two positions to link them. |
 | `smoothing` | 5 | Each item starts with this many looks at its group's average appeal, so one lucky click doesn't put it first. 0 turns it off. |
-| `max_rounds` | 200 | The most rounds that a fit may take. |
+| `max_rounds` | 200 | A fit may take this many rounds. |
 
-## Reading the answers
-A click is taken to need two independent things: the position is examined, and the item appeals to
-someone with that query. The fit alternately estimates the appeals and the position curve.
-
+## Warnings
+- **Don't serve `rankings`.** They come in pieces, and their order may be luck. Serve the safe list.
+- **Never compare numbers from different groups.** Each group has its own scale.
+- **Lists that never change order tell you nothing about position.** A position that's alone in its
+  group has no examination, and its items' estimates have `is_corrected: false`.
+- **Comparable doesn't mean precise.** A link that rests on a click or two is noisy, and the noise
+  adds up along a chain, as `compare_positions` shows. It can lift all the items below it, and leave
+  them so few looks that smoothing upsets their order. A score above 1 is a sign of such a link, or of
+  luck. Raise `link_clicks` to ask for more.
 - **A range that rests on a click or two often misses the truth.** Ranges and verdicts go by standard
   errors, which describe large counts well and small ones badly. In simulated shops with only five
   swapped lists, more than half of the ranges missed.
-- **A lead counts only if caution × doubt is at most 1.2,** however large the lead is. The doubt is
-  the standard error in the logarithm of the ratio of the two items' looks, so by default it can be
-  up to 0.6. That keeps one lucky click from reordering a safe list, and loses some good moves too.
-  A clear lead can still now and then be luck. NOTES.md has the formulas. Smoothing plays no part in
-  them.
+- **A lead counts only if caution × doubt is at most 1.2,** however large the lead is. So by default
+  the doubt can be up to 0.6. That keeps one lucky click from reordering a safe list, and loses some
+  good moves too. A lead can still now and then be luck.
 - **The safe list only passes neighbors.** An item stops under the first that it isn't clearly better
-  than, such as an unknown one, even if there are worse ones further up.
+  than, such as an unknown one, even if there are worse ones further up. Items can even be clearly
+  better than each other in a circle, so don't sort by `compare_items`.
 - **A pin in mid-page can hold items back.** Unpinned items change places across a pin, and so change
-  order with the pinned item too. That needs a clear lead, like any change of order: an item that ends
-  up ahead of the pinned one has to be clearly better than it, and one that ends up behind, clearly
-  worse. So nothing crosses an unknown pinned item, and the items on each side are improved
-  separately. Pins at the very top or bottom hold nothing back. If you don't mind what passes an ad,
-  leave it out of the list, and put it back afterwards.
-- **Groups.** An item that was clicked at two positions for one query links them, and a group is
-  what chains of links connect. Never compare numbers from different groups.
-- **Scale.** Clicks only show examination × appeal, so the curve takes each group's most
-  examined position as 1. An item's chance is its chance of a click at its group's top position,
-  even if another position is examined more.
-- **Score and chance.** Rankings go by an estimate's `score`, which is its smoothed clicks per look.
-  Its `chance` is the same, up to 1. A score above 1 is a sign of luck, or of a weak link.
-- **Where the logs can't tell.** A position that's alone in its group has no examination, and its
-  items' estimates have `is_corrected: false`. If your lists never change order, that's all of them.
-- **Comparable doesn't mean precise.** A link that rests on a click or two is noisy, and the noise
-  adds up along a chain, as `compare_positions` shows. It can lift all the items below it, and leave them so few looks that
-  smoothing upsets their order. Raise `link_clicks` to ask for more.
-- **Smoothing trusts looks, and low positions get few.** An impression at the group's top position
-  is one look, and one elsewhere counts in proportion to its examination. An item's score is moved
-  `smoothing / (looks + smoothing)` of the way to its group's average. So a good item far down can
-  rank below a less attractive one on top, until it has had enough looks. Set `smoothing: 0` to rank
-  purely by clicks per look.
+  order with the pinned item too. An item that ends up ahead of the pinned one has to be clearly better
+  than it, and one that ends up behind has to be clearly worse. So nothing crosses an unknown pinned
+  item, and the items on each side are improved separately. Pins at the very top or bottom hold nothing
+  back. If you don't mind what passes an ad, leave it out of the list, and put it back afterwards.
+- **Smoothing trusts looks, and low positions get few.** So a good item far down can rank below a less
+  attractive one on top, until it has had enough looks. Set `smoothing: 0` to rank purely by clicks
+  per look.
 - **Ties go by name.** Scores within a billionth of each other can tie, so the last digits of a
   ranking's scores may be out of order.
 
-A fit's time grows with the distinct queries, items and positions. 100,000 queries of ten shuffled
-items took about a second, and so did those together with a browse page whose swaps chain 3,000
-positions. The worst mix that was found took five times as long as its parts. It had shuffled lists
-of 100, and that page shown once in reverse.
+## What it costs
+A fit's time and memory grow with the number of distinct queries, items and positions. For 100,000
+queries of ten items, a fit takes about a second, and safe lists for all of them take under a second
+together, with pins or without. Memory is about 300 bytes for each query and item that's seen at a
+position or two. Ten million lists over those queries took 550 MB.
 
-Memory grows in the same way, at about 300 bytes for each query and item that's seen at a position or
-two. Ten million lists of ten items, over 100,000 queries, took about 35 s to make and record, 1.4 s
-to fit and 550 MB.
-
-A safe list of ten for each of 100,000 queries took under a second, with pins or without. Lists for
-queries that have no clicks don't slow them. Ten queries with lists of 400, each shuffled 1,000 times,
-took half a second to fit, and 0.3 ms for a safe list of ten. The browse page's 3,000 ranges took
-under 0.1 s, even after a hundred of its items had been moved far.
-
-Lists of more than about a thousand cost more, if many hundreds of their items move far:
-- With a list of 10,000 in the log, shuffled 30 times, those 100,000 safe lists took up to 3 s.
-- A range, or a close verdict, can then need a pass of the solver. That took 2 ms for a list of 3,000
-  that was shuffled 20 times, 14 ms for the browse page shown once in reverse, and 60 ms for a list
-  of 10,000 that was shuffled 100 times.
-- If it's mainly those lists that link the top ten positions, and a hundred queries or more have
-  clicks, the fit solves for those ten in advance. It then took about twice as long.
+## Known limits
+- **Safe lists can be slow where very long shuffled lists are the main link between positions.** If 100
+  queries or more have clicks, the fit then works out the top ten positions' doubts in advance, and
+  takes about twice as long. Safe lists are still slow past the top ten, or with under 100 clicked
+  queries. Beside a shuffled list of 3,000, a safe list of results 11 to 20 took about 25 ms. With 90
+  queries beside one of 10,000, a safe list of ten took about 0.13 s.
+- **Lists of over a thousand cost more if many hundreds of their items move far.** A range or a close
+  verdict can then take from 2 to 60 ms. A log that mixes such lists with other traffic can take five
+  times as long to fit as its parts do.
+- **A ring of hundreds of links that contradict each other can fail with `NotSettled`.** The three that
+  were tried with `max_rounds` at 5,000 all settled.
 
 ## What's proved
 These hold for every log and all options, on every call that returns. They don't say that the
@@ -176,25 +187,28 @@ estimates are accurate, or which items count as clearly better. Those are only t
 - **Ranges.** Two positions get numbers exactly when they're comparable, and those are finite and
   not negative.
 
-**Checked at run time**
+## What's checked at run time
 - Each examination is checked to be from 0 to 1, and each impression's looks not to be negative, since
   the prover can't follow `exp`. Otherwise `Model.fit` would fail with `NotSettled`. No log is known
   to cause that.
 - The indexes in the code that works out the curve and its standard errors are checked, and so is that
   a count fits in 64 bits and a position in 32. A failed check would panic.
 
-**Only tested,** against a plain version (at several `link_clicks` and any `smoothing`), simulated
-users and worked examples:
-- That a fit settles, and doesn't fail with `NotSettled`.
-- The values of the curve, the looks and the scores, and that `appeal` and `rankings` give the same
+## What's only tested
+These are tested against a plain version (at several `link_clicks` and any `smoothing`), simulated
+users and worked examples.
+
+- A fit settles, apart from the known limit above.
+- The curve, the looks and the scores have the right values, and `appeal` and `rankings` give the same
   score.
-- That with smoothing off the more attractive item leads wherever it was shown, and how far smoothing
-  can hold it back (rule 5 of NOTES.md).
-- That a lucky click which links a new position below a group changes the chances of items that
-  weren't shown there only through smoothing (rule 6). An item that was shown there can lose chance,
-  and its place in a ranking, since those impressions then count.
-- That equal appeals come out close enough to tie, and then go by name.
-- The values of the standard errors and the ranges, and which items count as clearly better.
-- That lists for a query with no clicks change no other query's verdicts or safe lists (rule 11).
-- That the safe list makes just the moves that NOTES.md describes, with pins or without. So it isn't
-  proved that any item moves across a pin.
+- With smoothing off, the more attractive item ranks higher wherever it was shown, and smoothing can
+  hold it back only so far (rule 5 of NOTES.md).
+- A lucky click that links a new position below a group changes the chances of items that weren't
+  shown there only through smoothing (rule 6). An item that was shown there can lose chance, and its
+  place in a ranking, since those impressions then count.
+- Equal appeals come out close enough to tie, and then go by name.
+- The doubts and the ranges have the right values, and the right items count as clearly better.
+- Lists for a query with no clicks change no other query's verdicts or safe lists (rule 11), and don't
+  slow them. They can change its rankings, through the average that smoothing uses.
+- The safe list makes just the moves that NOTES.md describes, with pins or without. So it isn't proved
+  that any item moves across a pin.
