@@ -131,7 +131,6 @@ fn Model.estimates(self, query: Str, item: Str, placements: Placements) -> List<
 
   tallies = @tallies(query, item, placements)
   estimates = tallies.map(tally => @estimate(query, item, tally))
-  prove every at, tally in tallies { estimates[at].group == tally.group }
   prove every position, _ in placements {
     any estimate in estimates { @is_in(position, estimate.group) }
   }

@@ -164,7 +164,10 @@ fn Model.move_up_minding_pins(self, entries: [Entry], caution: Caution) -> List<
   var order: List<Size> = List.filled_by(entries.size, index => index)
   var place: Size = 0
   while place < entries.size {
+    // No item has passed a pin without a clear lead.
     invariant every at, index in order { @is_fair_at(entries, caution, index, at) }
+
+    // Above `place`, no item beats its neighbor, unless it's a pin that holds it back.
     invariant @is_settled_above(entries, caution, order, place)
 
     if neighbor_above(entries, place) is some(above)

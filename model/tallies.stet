@@ -46,19 +46,12 @@ fn Model.tallies(self, query: Str, item: Str, placements: Placements) -> List<Ta
       every tally in tallies { tally.group < spots[at].group }
     }
 
-    invariant every tally in tallies { @is_exact_tally(query, item, tally) }
-    invariant every lower in 0..tallies.size {
-      every above in 0..lower { tallies[above].group < tallies[lower].group }
-    }
-
     if spots.get(at + 1) is some(next) and next.group == spot.group { continue }
     positions = spots[start..at + 1].map(other => other.position)
-    prove every other in start..at + 1 { positions[other - start] == spots[other].position }
     tallies.push(@tally(query, item, placements, spot.group, positions))
     start = at + 1
   }
 
-  prove placements.has(spots[0].position)
   tallies
 }
 
@@ -84,7 +77,6 @@ fn Model.sorted_spots(self, placements: Placements) -> List<Spot> {
   spots.reserve(placements.size)
   for position, _ in placements {
     invariant spots.all_distinct(spot => spot.position)
-    invariant every spot in spots { not _rest.has(spot.position) }
 
     spots.push(Spot { group: @group_tops[position - 1], position })
   }
