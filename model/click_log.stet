@@ -110,7 +110,7 @@ pub fn ClickLog.counts(self, query: Str, item: Str) -> Counts {
   claim @adds_up_to(result, query, item, _ => true)
 
   placements = @placements(query, item) else return Counts {}
-  sum = total(placements.values())
+  sum = total(placements.values(), counts => counts)
   proof total_is_exact(self, query, item, _ => true, placements.keys(), placements.values(), sum)
   sum
 }
@@ -126,10 +126,10 @@ internal fn ClickLog.placements(self, query: Str, item: Str) -> read Placements?
   items.get(item)
 }
 
-internal fn total(parts: [Counts]) -> Counts {
+internal fn total<T: Any>(parts: [T], counts_of: fn(T) -> Counts) -> Counts {
   Counts {
-    impressions: parts.sum(part => part.impressions),
-    clicks: parts.sum(part => part.clicks),
+    impressions: parts.sum(part => counts_of(part).impressions),
+    clicks: parts.sum(part => counts_of(part).clicks),
   }
 }
 

@@ -144,10 +144,10 @@ fn Model.estimate(self, _query: Str, item: Str, tally: Tally) -> Estimate {
   claim result.item == item and result.group == tally.group and @is_exact(_query, result)
 
   var looks = 0.0
-  for at, position in tally.positions {
+  for spot in tally.spots {
     invariant looks >= 0.0
 
-    looks += expected_looks(tally.parts[at], @exposures[position - 1])
+    looks += expected_looks(spot.counts, @exposures[spot.position - 1])
   }
 
   summary = @summaries[tally.group]

@@ -2,18 +2,11 @@
 
 part of fitting
 
-// What the log holds of an item in one group.
-data Tally {
-  group: Size,
-  // Where it was shown in the group, from the top down, and its counts at each.
-  positions: List<Int>,
-  parts: List<Counts>,
-  // The total of those.
-  counts: Counts,
-}
+// An item's counts at one position, and that position's group.
+data Spot { group: Size, position: Int, counts: Counts }
 
-// A position, with its group.
-data Spot { group: Size, position: Int }
+// An item's spots in one group, from the top down, and the total of their counts.
+data Tally { group: Size, spots: List<Spot>, counts: Counts }
 
 // One tally for each group that the item was shown in, from the top group down.
 fn Model.tallies(self, query: Str, item: Str, placements: Placements) -> List<Tally> {
@@ -47,8 +40,7 @@ fn Model.tallies(self, query: Str, item: Str, placements: Placements) -> List<Ta
     }
 
     if spots.get(at + 1) is some(next) and next.group == spot.group { continue }
-    positions = spots[start..at + 1].map(other => other.position)
-    tallies.push(@tally(query, item, placements, spot.group, positions))
+    tallies.push(@tally(query, item, placements, spot.group, spots[start..at + 1]))
     start = at + 1
   }
 
@@ -61,9 +53,7 @@ fn Model.sorted_spots(self, placements: Placements) -> List<Spot> {
   proved require were_all_shown(placements, @group_tops.size)
 
   claim result.size > 0 and result.all_distinct(spot => spot.position)
-  claim every spot in result {
-    placements.has(spot.position) and @is_in(spot.position, spot.group)
-  }
+  claim every spot in result { @is_spot_of(placements, spot) }
 
   claim every position, _ in placements {
     any spot in result { spot.position == position }
@@ -75,10 +65,10 @@ fn Model.sorted_spots(self, placements: Placements) -> List<Spot> {
 
   var spots = List<Spot>()
   spots.reserve(placements.size)
-  for position, _ in placements {
+  for position, counts in placements {
     invariant spots.all_distinct(spot => spot.position)
 
-    spots.push(Spot { group: @group_tops[position - 1], position })
+    spots.push(Spot { group: @group_tops[position - 1], position, counts })
   }
 
   spots.sort_by_int(spot => spot.position)
@@ -90,26 +80,31 @@ fn Model.tally(
   self,
   _query: Str,
   _item: Str,
-  placements: Placements,
+  _placements: Placements,
   group: Size,
-  take positions: List<Int>,
+  spots: [Spot],
 ) -> Tally {
-  proved require @are_placements(_query, _item, placements)
-  proved require @are_positions_in(placements, group, positions)
+  proved require @are_placements(_query, _item, _placements)
+  proved require @are_spots_in(_placements, group, spots)
 
   claim result.group == group and @is_exact_tally(_query, _item, result)
 
-  parts = positions.map(position => placements[position])
-  counts = total(parts)
+  counts = total(spots, spot => spot.counts)
+  spec positions = spots.map(spot => spot.position)
+  prove every at, spot in spots { positions[at] == spot.position }
+  prove every position, _ in _placements {
+    if @is_in(position, group) { positions.has(position) }
+  }
+
   proof total_is_exact(
     @log,
     _query,
     _item,
     position => @is_in(position, group),
     positions,
-    parts,
+    spots.map(spot => spot.counts),
     counts,
   )
   prove @log.counts_at(_query, _item, positions[0]).impressions > 0 and @is_in(positions[0], group)
-  Tally { group, positions, parts, counts }
+  Tally { group, spots, counts }
 }

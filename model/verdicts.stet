@@ -127,18 +127,16 @@ fn Model.standings(self, query: Str, item: Str) -> Standings {
 // Looks are added up next to the most examined of these positions, since next to the group's top
 // they can be out of a float's range.
 fn Model.standing(self, tally: Tally) -> Standing {
-  proved require tally.parts.size == tally.positions.size
-  proved require every position in tally.positions { @is_in(position, tally.group) }
+  proved require every spot in tally.spots { @is_in(spot.position, tally.group) }
 
   claim result.counts == tally.counts
 
   var highest = -F64.infinity()
-  for position in tally.positions { highest = max(highest, @levels[position - 1]) }
+  for spot in tally.spots { highest = max(highest, @levels[spot.position - 1]) }
 
-  var shares = List.filled_by(tally.positions.size, at => {
-    position = tally.positions[at]
-    examination = (@levels[position - 1] - highest).exp()
-    Share { position, fraction: F64(tally.parts[at].impressions) * examination }
+  var shares = tally.spots.map(spot => Share {
+    position: spot.position,
+    fraction: F64(spot.counts.impressions) * (@levels[spot.position - 1] - highest).exp(),
   })
 
   looks = shares.sum(share => share.fraction)

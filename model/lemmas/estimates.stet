@@ -8,13 +8,19 @@ spec fn Model.are_placements(self, query: Str, item: Str, placements: Placements
   }
 }
 
-// Whether these are the item's positions in a group, each once.
-spec fn Model.are_positions_in(self, placements: Placements, group: Int, positions: [Int]) -> Bool {
-  positions.size > 0
-    and positions.all_distinct(position => position)
-    and (every position in positions { placements.has(position) and @is_in(position, group) })
+spec fn Model.is_spot_of(self, placements: Placements, spot: Spot) -> Bool {
+  placements.get(spot.position) == spot.counts and @is_in(spot.position, spot.group)
+}
+
+// Whether these are the item's spots in a group, each once.
+spec fn Model.are_spots_in(self, placements: Placements, group: Int, spots: [Spot]) -> Bool {
+  spots.size > 0
+    and spots.all_distinct(spot => spot.position)
+    and (every spot in spots { @is_spot_of(placements, spot) and spot.group == group })
     and every position, _ in placements {
-      if @is_in(position, group) { positions.has(position) }
+      if @is_in(position, group) {
+        any spot in spots { spot.position == position }
+      }
     }
 }
 
@@ -22,8 +28,7 @@ spec fn Model.are_positions_in(self, placements: Placements, group: Int, positio
 spec fn Model.is_exact_tally(self, query: Str, item: Str, tally: Tally) -> Bool {
   @was_shown_in(query, item, tally.group)
     and @log.adds_up_to(tally.counts, query, item, position => @is_in(position, tally.group))
-    and tally.parts.size == tally.positions.size
-    and every position in tally.positions { @is_in(position, tally.group) }
+    and every spot in tally.spots { @is_in(spot.position, tally.group) }
 }
 
 // Whether these are just the estimates of one group, with each item once.
