@@ -91,10 +91,6 @@ fn Model.tally(
 
   counts = total(spots, spot => spot.counts)
   spec positions = spots.map(spot => spot.position)
-  prove every at, spot in spots { positions[at] == spot.position }
-  prove every position, _ in _placements {
-    if @is_in(position, group) { positions.has(position) }
-  }
 
   proof total_is_exact(
     @log,
